@@ -1,0 +1,32 @@
+// Money is counted in cents and rates in hundredths of a percent, so every sum is exact.
+
+pub const dollar = 100
+pub const percent = 100
+pub const full_rate = 100 * percent
+
+// This is the largest salary, and the largest amount that a rule can name.
+pub const max_cents = 2_000_000 * dollar
+
+pub type Cents = Int where 0 <= it <= max_cents
+pub type Rate = Int where 0 <= it <= full_rate
+
+// Returns a share of an amount, to the nearest cent. Half a cent rounds up. Nothing else in the
+// rules rounds.
+pub fn share(amount: Cents, rate: Rate) -> Cents {
+  claim -full_rate < 2 * (result * full_rate - amount * rate) <= full_rate
+  claim result <= amount
+
+  (amount * rate + full_rate / 2) / full_rate
+}
+
+// When an amount grows, its share never shrinks, and never grows by more than the amount did.
+pub proof fn share_keeps_pace(less: Cents, more: Cents, rate: Rate) {
+  require less <= more
+  claim 0 <= share(more, rate) - share(less, rate) <= more - less
+}
+
+// Returns how far an amount is over a limit, or 0 if it isn't.
+pub fn excess(amount: Cents, limit: Cents) -> Cents { max(amount - limit, 0) }
+
+expect share(200 * dollar, 750) == 15 * dollar
+expect share(5, 10 * percent) == 1 and share(4, 10 * percent) == 0

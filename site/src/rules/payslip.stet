@@ -1,0 +1,106 @@
+// Works forward, from a salary to take-home pay.
+import ./bands { Band, charges_only_inside }
+import ./money { Cents, Rate, share, share_keeps_pace }
+import ./reliefs { Children, Relief, relief_only_shrinks }
+import ./system { Contribution, System }
+
+// This is all that turns a salary into take-home pay. `pension_rate` is a share of the salary.
+pub data Worker { system: System, pension_rate: Rate = 0, children: Children = 0 }
+
+pub fn Worker.pension(self, salary: Cents) -> Cents { share(salary, @pension_rate) }
+
+// Income is salary less pension. Allowances, tax and credits all go by it.
+pub fn Worker.income(self, salary: Cents) -> Cents { salary - @pension(salary) }
+
+fn Worker.relief(self, reliefs: [Relief], income: Cents) -> Int {
+  claim result >= 0
+
+  reliefs.sum(relief => relief.worth(@children, income))
+}
+
+pub fn Worker.taxable(self, salary: Cents) -> Cents {
+  income = @income(salary)
+  max(income - @relief(@system.allowances, income), 0)
+}
+
+// This is the payslip's last line alone, for searches and curves that need a great many of them.
+pub fn Worker.take_home(self, salary: Cents) -> Int {
+  (income, taxable) = (@income(salary), @taxable(salary))
+  tax = @system.schedule.bands.sum(band => band.charge(taxable))
+  contributions = @system.contributions.sum(contribution => contribution.band.charge(salary))
+  income - tax - contributions + @relief(@system.credits, income)
+}
+
+pub type Source = pension(Rate) | tax(Band) | contribution(Contribution) | credit(Relief)
+pub data Line { source: Source, amount: Cents }
+
+// There's a line for every rule, even if it comes to nothing, so a worker's payslips line up.
+pub type Payslip {
+  pub readonly salary: Cents,
+  pub readonly deductions: List<Line>,
+  pub readonly credits: List<Line>,
+  pub readonly take_home: Int,
+}
+  claim @take_home == @salary - total(@deductions) + total(@credits)
+
+pub spec fn total(lines: [Line]) -> Int { lines.sum(line => line.amount) }
+
+pub fn Worker.payslip(self, salary: Cents) -> Payslip {
+  claim result.salary == salary and result.take_home == @take_home(salary)
+
+  (income, taxable) = (@income(salary), @taxable(salary))
+  pension: List<Line> = [Line { source: :pension(@pension_rate), amount: @pension(salary) }]
+  taxes =
+    @system.schedule.bands.map(band => Line { source: :tax(band), amount: band.charge(taxable) })
+  contributions = @system.contributions.map(rule => Line {
+    source: :contribution(rule),
+    amount: rule.band.charge(salary),
+  })
+
+  credits = @system.credits.map(rule => Line {
+    source: :credit(rule),
+    amount: rule.worth(@children, income),
+  })
+
+  deductions = pension + taxes + contributions
+  Payslip { salary, deductions, credits, take_home: @take_home(salary) }
+}
+
+pub proof fn income_keeps_pace(worker: Worker, less: Cents, more: Cents) {
+  require less <= more
+  claim 0 <= worker.income(more) - worker.income(less) <= more - less
+
+  share_keeps_pace(less, more, worker.pension_rate)
+}
+
+// Nobody keeps more than the whole of a raise. Working backward rests on this.
+pub proof fn keeps_at_most_the_raise(worker: Worker, less: Cents, more: Cents) {
+  require less <= more
+  claim worker.take_home(more) - worker.take_home(less) <= more - less
+
+  (rules, children) = (worker.system, worker.children)
+  (low, high) = (worker.income(less), worker.income(more))
+  income_keeps_pace(worker, less, more)
+  prove every relief in rules.allowances {
+    relief.worth(children, high) <= relief.worth(children, low)
+  } by {
+    relief_only_shrinks(relief, children, low, high)
+  }
+
+  prove every relief in rules.credits {
+    relief.worth(children, high) <= relief.worth(children, low)
+  } by {
+    relief_only_shrinks(relief, children, low, high)
+  }
+
+  prove every rule in rules.contributions { rule.band.charge(less) <= rule.band.charge(more) } by {
+    charges_only_inside(rule.band, less, more)
+  }
+
+  prove worker.taxable(less) <= worker.taxable(more)
+  prove every band in rules.schedule.bands {
+    band.charge(worker.taxable(less)) <= band.charge(worker.taxable(more))
+  } by {
+    charges_only_inside(band, worker.taxable(less), worker.taxable(more))
+  }
+}

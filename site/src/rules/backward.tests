@@ -1,0 +1,30 @@
+import ./samples { Toy, parent_in }
+
+test "a take-home amount leads back to its salary" {
+  expect salary_for(parent_in(:cliffland), 49_440_00) == 58_000_00
+  expect salary_for(parent_in(:cliffland), 49_440_01) == 58_001_00
+}
+
+test "one cent more than the top of a cliff takes a salary on the far side of it" {
+  // At $60,000 she takes home $50,800. The cliff costs $3,600, which she earns back at 49%.
+  expect salary_for(parent_in(:cliffland), 50_800_00) == 60_000_00
+  expect salary_for(parent_in(:cliffland), 50_800_01) == 67_347_00
+}
+
+test "a target that credits already meet needs no salary" {
+  expect salary_for(parent_in(:cliffland), 9000_00) == 0
+}
+
+test "a target above what a 100% band leaves is out of reach" {
+  var worker = parent_in(:cliffland)
+  worker.system.schedule.set_rate(3, 10_000)
+  expect salary_for(worker, worker.take_home(max_cents) + 1) is none
+}
+
+test "it finds what trying every dollar finds" (toy: Toy, dollars: u8) {
+  worker = toy.worker()
+  target = max(worker.take_home(Int(dollars) * 100), 0)
+  var lowest = 0
+  while worker.take_home(lowest) < target { lowest += 100 }
+  expect salary_for(worker, target) == lowest
+}

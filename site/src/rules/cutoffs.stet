@@ -1,0 +1,54 @@
+// Finds the salaries at which a credit or an allowance vanishes all at once.
+import ./money { Cents, max_cents }
+import ./payslip { Worker, income_keeps_pace }
+import ./reliefs { Relief, relief_only_shrinks }
+import ./search { last_salary_where }
+
+// `salary` is the last one that still gets the relief.
+pub data Cutoff { relief: Relief, salary: Cents }
+
+// One more cent of salary takes away more than a cent of the relief, or any of one that stops.
+spec fn is_cut_off(worker: Worker, relief: Relief, salary: Cents) -> Bool {
+  if salary == max_cents { return false }
+  before = relief.worth(worker.children, worker.income(salary))
+  after = relief.worth(worker.children, worker.income(salary + 1))
+  before - after > (if relief.withdrawal == :stops { 0 } else { 1 })
+}
+
+spec fn are_all_marked(worker: Worker, reliefs: [Relief], marks: [Cutoff]) -> Bool {
+  every relief in reliefs {
+    every salary: Cents {
+      if is_cut_off(worker, relief, salary) { marks.has(Cutoff { relief, salary }) }
+    }
+  }
+}
+
+// Returns every cutoff that this worker could meet, and no others, from the lowest salary up.
+pub fn cutoffs_for(worker: Worker) -> List<Cutoff> {
+  claim are_all_marked(worker, worker.system.credits, result)
+  claim are_all_marked(worker, worker.system.allowances, result)
+  claim every cutoff in result { is_cut_off(worker, cutoff.relief, cutoff.salary) }
+
+  reliefs = worker.system.credits + worker.system.allowances
+  reliefs.filter_map(relief => cutoff_of(worker, relief)).sorted_by(cutoff => cutoff.salary)
+}
+
+fn cutoff_of(worker: Worker, relief: Relief) -> Cutoff? {
+  claim if result is some(cutoff) { is_cut_off(worker, cutoff.relief, cutoff.salary) }
+  claim every salary: Cents {
+    if is_cut_off(worker, relief, salary) { result == Cutoff { relief, salary } }
+  }
+
+  edge = last_salary_where(salary => worker.income(salary) <= relief.limit)
+  prove every salary: Cents {
+    if is_cut_off(worker, relief, salary) { relief.withdrawal == :stops and salary == edge }
+  } by {
+    income_keeps_pace(worker, salary, salary + 1)
+    relief_only_shrinks(relief, worker.children, worker.income(salary), worker.income(salary + 1))
+    if salary < edge { income_keeps_pace(worker, salary + 1, edge) }
+    if edge < salary { income_keeps_pace(worker, edge + 1, salary) }
+  }
+
+  is_lost = relief.withdrawal == :stops and relief.in_full(worker.children) > 0 and edge < max_cents
+  if is_lost { Cutoff { relief, salary: edge } } else { none }
+}

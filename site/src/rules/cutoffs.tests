@@ -1,0 +1,25 @@
+import ./samples { parent_in }
+
+fn marks(worker: Worker) -> List<(Text, Int)> {
+  cutoffs_for(worker).map(cutoff => (cutoff.relief.name, cutoff.salary))
+}
+
+test "a pension moves a cutoff to a higher salary" {
+  worker = parent_in(:cliffland)
+  expect marks(worker) == [("Child credit", 60_000_00), ("Childcare grant", 90_000_00)]
+  expect marks(Worker { ..worker, pension_rate: 0 })[0] == ("Child credit", 57_000_00)
+  expect marks(Worker { ..worker, pension_rate: 700 })[0] == ("Child credit", 61_290_32)
+}
+
+test "nothing is marked that the worker can't lose" {
+  expect marks(Worker { ..parent_in(:cliffland), children: 0 }).is_empty()
+  expect marks(Worker { ..parent_in(:cliffland), pension_rate: 10_000 }).is_empty()
+  expect marks(parent_in(:slopia)).is_empty()
+}
+
+test "an allowance that stops is marked too, in its place" {
+  var worker = parent_in(:cliffland)
+  worker.system.allowances[0].withdrawal = :stops
+  worker.system.allowances[0].limit = 76_000_00
+  expect marks(worker)[1] == ("Personal allowance", 80_000_00)
+}

@@ -12,7 +12,11 @@ pub fn Worker.pension(self, salary: Cents) -> Cents { share(salary, @pension_rat
 // Income is salary less pension. Allowances, tax and credits all go by it.
 pub fn Worker.income(self, salary: Cents) -> Cents { salary - @pension(salary) }
 
-fn Worker.relief(self, reliefs: [Relief], income: Cents) -> Int {
+pub fn Worker.worth(self, relief: Relief, salary: Cents) -> Cents {
+  relief.worth(@children, @income(salary))
+}
+
+fn Worker.total_relief(self, reliefs: [Relief], income: Cents) -> Int {
   claim result >= 0
 
   reliefs.sum(relief => relief.worth(@children, income))
@@ -20,7 +24,7 @@ fn Worker.relief(self, reliefs: [Relief], income: Cents) -> Int {
 
 pub fn Worker.taxable(self, salary: Cents) -> Cents {
   income = @income(salary)
-  max(income - @relief(@system.allowances, income), 0)
+  max(income - @total_relief(@system.allowances, income), 0)
 }
 
 // This is the payslip's last line alone, for searches and curves that need a great many of them.
@@ -28,7 +32,7 @@ pub fn Worker.take_home(self, salary: Cents) -> Int {
   (income, taxable) = (@income(salary), @taxable(salary))
   tax = @system.schedule.bands.sum(band => band.charge(taxable))
   contributions = @system.contributions.sum(contribution => contribution.band.charge(salary))
-  income - tax - contributions + @relief(@system.credits, income)
+  income - tax - contributions + @total_relief(@system.credits, income)
 }
 
 pub type Source = pension(Rate) | tax(Band) | contribution(Contribution) | credit(Relief)

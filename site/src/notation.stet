@@ -5,16 +5,11 @@ pub type Unit = dollars | percent
 
 // Writes a number as a field shows it, with no unit and no needless zeros.
 pub fn Unit.digits(self, hundredths: Int) -> Text {
-  full = "{minus(hundredths)}{two_places(hundredths)}"
-  needless = if hundredths % 100 == 0 {
-    3
-  } else if self == :percent and hundredths % 10 == 0 {
-    1
-  } else {
-    0
-  }
-
-  full[..full.size - needless]
+  (whole, fraction) = (hundredths.abs() / 100, hundredths.abs() % 100)
+  start = "{minus(hundredths)}{if self == :dollars { whole.with_commas() } else { "{whole}" }}"
+  if fraction == 0 { return start }
+  if self == :percent and fraction % 10 == 0 { return "{start}.{fraction / 10}" }
+  "{start}.{fraction.zero_pad(2)}"
 }
 
 pub fn Unit.write(self, hundredths: Int) -> Text {
@@ -24,23 +19,25 @@ pub fn Unit.write(self, hundredths: Int) -> Text {
   }
 }
 
-pub fn money(cents: Int) -> Text { Unit.dollars.write(cents) }
+pub fn dollars(cents: Int) -> Text { Unit.dollars.write(cents) }
 pub fn percentage(rate: Int) -> Text { Unit.percent.write(rate) }
 
 // This always shows the cents, so that a column of amounts lines up.
-pub fn exact_money(cents: Int) -> Text { "{minus(cents)}${two_places(cents)}" }
+pub fn exact_dollars(cents: Int) -> Text {
+  if cents % 100 == 0 { "{dollars(cents)}.00" } else { dollars(cents) }
+}
 
-pub fn money_change(cents: Int) -> Text {
-  if cents > 0 { "+{exact_money(cents)}" } else { exact_money(cents) }
+pub fn signed_dollars(cents: Int) -> Text {
+  if cents > 0 { "+{exact_dollars(cents)}" } else { exact_dollars(cents) }
 }
 
 // This is for a chart's axis, whose amounts are round.
-pub fn short_money(cents: Int) -> Text {
-  if cents.abs() >= 1_000_000_00 { return "{money(cents / 1_000_000)}m" }
+pub fn short_dollars(cents: Int) -> Text {
+  if cents.abs() >= 1_000_000_00 { return "{dollars(cents / 1_000_000)}m" }
   if cents.abs() >= 1000_00 and cents % 1000_00 == 0 {
-    "{money(cents / 1000)}k"
+    "{dollars(cents / 1000)}k"
   } else {
-    money(cents)
+    dollars(cents)
   }
 }
 
@@ -48,19 +45,15 @@ fn minus(number: Int) -> Str {
   if number < 0 { "−" } else { "" }
 }
 
-fn two_places(hundredths: Int) -> Text {
-  "{(hundredths.abs() / 100).with_commas()}.{(hundredths.abs() % 100).zero_pad(2)}"
-}
-
-// Reads "$52,000.50", "52.5k" or "7.25%". It never rounds, and never guesses at a comma, since
-// "52,50" may well mean 52.50.
+// Reads "$52,000.50", "52.5k" or "7.25%", and never rounds. An amount's commas can be anywhere,
+// since adding or deleting a digit in a field leaves them out of place.
 pub fn Unit.read(self, typed: Str) -> Int? {
   text = typed.trim().lower_ascii()
   if self == :percent {
     return read_scaled(text.strip_suffix("%") else text, places: 2)
   }
 
-  amount = text.strip_prefix("$") else text
+  amount = (text.strip_prefix("$") else text).replace(",", "")
   if amount.strip_suffix("k") is some(thousands) { return read_scaled(thousands, places: 5) }
   read_scaled(amount, places: 2)
 }
@@ -69,9 +62,6 @@ pub fn Unit.read(self, typed: Str) -> Int? {
 fn read_scaled(text: Str, places: Int) -> Int? {
   (whole, after_point) = text.trim().cut('.')
   fraction = after_point else ""
-  groups = whole.split(',').list()
-  if groups[1..].any(group => group.size != 3) or fraction.size > places { return none }
-  digits = groups.join("") + fraction
-  if digits.is_empty() { return none }
-  (digits + "0".repeat(places - fraction.size)).parse_digits(10)
+  if fraction.size > places or (whole.is_empty() and fraction.is_empty()) { return none }
+  "{whole}{fraction}{"0".repeat(places - fraction.size)}".parse_digits(10)
 }

@@ -1,20 +1,20 @@
 test "amounts and rates are written as people write them" {
-  expect [52_000_00, 1050, -5, 0].map(money) == ["$52,000", "$10.50", "−$0.05", "$0"]
+  expect [52_000_00, 1050, -5, 0].map(dollars) == ["$52,000", "$10.50", "−$0.05", "$0"]
   expect [500, 750, 725, -12_000].map(percentage) == ["5%", "7.5%", "7.25%", "−120%"]
-  expect [1000_00, -1, 0].map(money_change) == ["+$1,000.00", "−$0.01", "$0.00"]
-  expect [500_00, 2500_00, 20_000_00, 1_250_000_00].map(short_money)
+  expect [1000_00, -1, 0].map(signed_dollars) == ["+$1,000.00", "−$0.01", "$0.00"]
+  expect [500_00, 2500_00, 20_000_00, 1_250_000_00].map(short_dollars)
     == ["$500", "$2,500", "$20k", "$1.25m"]
 }
 
 test "an amount can be typed in several ways" {
-  expect Unit.dollars.read(each("52500", " $52,500.00 ", "52.5K", "52500.")) == 52_500_00
+  expect Unit.dollars.read(each("52500", " $52,500.00 ", "52.5K", "52500.", "525,00")) == 52_500_00
   expect Unit.percent.read(each("0.5", ".5%", "0.50 %")) == 50
 }
 
 test "what's unclear isn't read" {
-  expect Unit.dollars.read(each("", ".", "k", "-5", "52,50", "1.005", "1.2.3", "5%", "ten")) is none
+  expect Unit.dollars.read(each("", ".", "k", "-5", "1.005", "1.2.3", "5%", "ten")) is none
   expect Unit.dollars.read("9".repeat(30)) is none
-  expect Unit.percent.read(each("5k", "$5")) is none
+  expect Unit.percent.read(each("5k", "$5", "7,5")) is none
 }
 
 test "what a field shows reads back the same" (unit: Unit, number: u32) {

@@ -1,0 +1,4 @@
+.page { max-width: 86rem; margin-inline: auto; padding: 1.25rem clamp(0.75rem, 2.5vw, 2rem) 3rem }
+.masthead { display: flex; flex-wrap: wrap; gap: 0.75rem 1.5rem; align-items: center; justify-content: space-between; margin-bottom: 1rem }
+h1 { font-size: 1.9rem }
+main { container-type: inline-size; display: grid; grid-template-columns: minmax(0, 1fr); gap: 1rem; align-content: start }

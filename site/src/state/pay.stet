@@ -1,0 +1,48 @@
+// What the worker has entered about their own pay, and all that follows from it.
+import json { Json }
+import storage
+import ../rules/backward { salary_for }
+import ../rules/corners { corners_for }
+import ../rules/countries { Country }
+import ../rules/money { Cents, Rate, dollar, percent }
+import ../rules/payslip { Worker }
+import ../rules/reliefs { Children }
+
+// The figure that was entered last stays put, and the other is worked out from it.
+pub type Given = salary(Cents) | take_home(Cents)
+
+pub data Entries {
+  given: Given = :salary(59_000 * dollar),
+  pension_rate: Rate = 5 * percent,
+  children: Children = 2,
+}
+
+pub Entries is Json
+
+live saved = storage.slot("entries", Entries {})
+
+pub live entries = @saved.value
+
+pub live worker = Worker {
+  system: Country.cliffland.system(),
+  pension_rate: @entries.pension_rate,
+  children: @entries.children,
+}
+
+pub live corners = corners_for(@worker)
+
+// This is none while the take-home pay that's wanted is out of reach.
+pub live salary: Cents? = match @entries.given {
+  :salary(entered) => entered
+  :take_home(target) => salary_for(@worker, target)
+}
+
+pub fn set_entries(all: Entries) { @saved.set(all) }
+pub fn set_salary(cents: Cents) { @saved.change(it => it.given = :salary(cents)) }
+pub fn set_target(cents: Cents) { @saved.change(it => it.given = :take_home(cents)) }
+pub fn set_pension_rate(rate: Rate) { @saved.change(it => it.pension_rate = rate) }
+pub fn set_children(count: Children) { @saved.change(it => it.children = count) }
+
+pub fn go_to_best_salary() {
+  if @corners.max_by(corner => @worker.take_home(corner)) is some(best) { set_salary(best) }
+}

@@ -1,0 +1,74 @@
+// The fields at the top of the page.
+import icons { Icon }
+import ../notation { Unit, exact_dollars, dollars }
+import ../rules/reliefs { Children, max_children }
+import ../state/pay
+import ./number_field { NumberField }
+
+pub view Calculator() {
+  live is_backward = pay.entries.given is :take_home(_)
+  live in_hand = pay.salary.map(salary => pay.worker.take_home(salary))
+  live shown: Int? = if pay.entries.given is :take_home(target) { target } else { @in_hand }
+
+  <section class="calculator" aria-label="Your pay">
+    <label class="large salary">
+      "Yearly salary"
+      <LiveField label="Yearly salary" number={pay.salary} on.enter={pay.set_salary(value)}/>
+      <small id="salary-note">{salary_note(pay.salary, @in_hand, @is_backward)}</small>
+    </label>
+    <label>
+      "Pension"
+      <LiveField
+        label="Pension"
+        unit={:percent}
+        number={pay.entries.pension_rate}
+        on.enter={pay.set_pension_rate(value)}
+      />
+    </label>
+    <label>
+      "Children"
+      <select
+        aria-label="Children"
+        value={pay.entries.children}
+        on.change={pay.set_children(value)}
+      >
+        for count in 0..=max_children { <option value={count}>"{count}"</option> }
+      </select>
+    </label>
+    <span class="direction" class.backward={@is_backward}><Icon name={icons.arrow_right}/></span>
+    <label class="large take-home">
+      "Take-home pay"
+      <LiveField label="Take-home pay" number={@shown} on.enter={pay.set_target(value)}/>
+      <small id="take-home-note">
+        if @shown is some(amount) { "{monthly(amount)} " }
+        if @is_backward { "This is your target." } else { "Type a target to work backward." }
+      </small>
+    </label>
+  </section>
+}
+
+// The page follows this field at each key. If the edit is abandoned, it goes back to how it was, so
+// that a refused "101" doesn't leave "10" behind.
+view LiveField(label: Str, number: Int?, unit: Unit = :dollars, on.enter: Int) {
+  var before = pay.entries
+
+  <NumberField
+    label={label}
+    number={number}
+    unit={unit}
+    on.begin={@before = pay.entries}
+    on.preview={on.enter(value)}
+    on.enter={on.enter(value)}
+    on.abandon={pay.set_entries(@before)}
+  />
+}
+
+fn salary_note(found: Int?, take_home: Int?, is_backward: Bool) -> Text {
+  (some(salary), some(in_hand)) = (found, take_home) else return "No salary delivers that."
+  if not is_backward { return monthly(salary) }
+  "The lowest in whole dollars. It takes home {exact_dollars(in_hand)}."
+}
+
+fn monthly(yearly: Int) -> Text {
+  "About {dollars((yearly + 600).floor_div(1200) * 100)} a month."
+}

@@ -1,0 +1,63 @@
+import test_tabs { css, open_tab }
+
+with test_tabs
+
+test "salary, pension and children each change the take-home pay as they're typed" {
+  tab = open_tab("/")
+  tab.type("Yearly salary", "58k")
+  expect tab.value("Take-home pay") == "49,440"
+  expect tab.texts(css("#salary-note")) == ["About $4,833 a month."]
+  expect tab.has_text(css("#take-home-note"), "About $4,120 a month.")
+  tab.type("Children", "1")
+  expect tab.value("Take-home pay") == "46,140" and tab.value("Yearly salary") == "58,000"
+  tab.type("Pension", "7.5")
+  expect tab.value("Take-home pay") == "44,980"
+}
+
+test "a target finds a salary, which reaches it when it's run forward" {
+  tab = open_tab("/")
+  tab.type("Take-home pay", "50,000")
+  expect tab.value("Yearly salary") == "58,824"
+  expect tab.has_text(css("#salary-note"), "It takes home $50,000.32.")
+  tab.type("Yearly salary", "58824")
+  expect tab.value("Take-home pay") == "50,000.32"
+}
+
+test "a target stays put while the rest changes, and through a reload" {
+  tab = open_tab("/")
+  tab.type("Take-home pay", "46140")
+  tab.type("Children", "1")
+  tab.reload()
+  expect tab.value("Take-home pay") == "46,140" and tab.value("Yearly salary") == "58,000"
+}
+
+test "a target that's out of reach shows no salary, and offers the best there is" {
+  tab = open_tab("/")
+  tab.type("Take-home pay", "1,900,000")
+  expect tab.value("Yearly salary") == "" and tab.is_visible("That's out of reach")
+  tab.click("Show the salary that takes home the most")
+  expect tab.value("Yearly salary") == "2,000,000"
+}
+
+test "an entry that can't be used is marked, and then dropped with a reason" {
+  tab = open_tab("/")
+  tab.type("Pension", each("101", "lots", "-1"))
+  expect tab.attribute("Pension", "aria-invalid") == "true"
+  tab.press("enter")
+  expect tab.value("Pension") == "5" and tab.value("Take-home pay") == "50,120"
+  expect tab.has_text(css(".toast"), "Pension takes a number from 0% to 100%")
+}
+
+test "a field that's left empty gets its number back" {
+  tab = open_tab("/")
+  tab.type("Yearly salary", "")
+  tab.press("tab")
+  expect tab.value("Yearly salary") == "59,000"
+}
+
+test "passing through the take-home field doesn't make it a target" {
+  tab = open_tab("/")
+  tab.press_in("Take-home pay", "enter")
+  tab.type("Children", "0")
+  expect tab.value("Yearly salary") == "59,000"
+}

@@ -1,0 +1,2 @@
+.input { min-width: 0 }
+input { width: 100%; min-width: 0; font-variant-numeric: tabular-nums }

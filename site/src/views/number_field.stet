@@ -1,0 +1,59 @@
+import widgets/toasts
+import ../notation { Unit }
+import ../rules/money { full_rate, max_cents }
+
+// A field for an amount or a rate, which only ever sends a number that's within its limits. An edit
+// sends `on.begin`, then `on.preview` at each key, and ends with `on.enter` or `on.abandon`.
+pub view NumberField(
+  label: Str,
+  number: Int?,
+  unit: Unit = :dollars,
+  least: Int = 0,
+  most: Int = max_cents,
+  on.begin,
+  on.preview: Int,
+  on.enter: Int,
+  on.abandon,
+) {
+  var typed: Text? = none
+
+  live highest = if unit == :percent { full_rate } else { most }
+  live is_wrong = @typed is some(text) and not text.is_blank() and accepted(text) is none
+
+  fn accepted(text: Str) -> Int? {
+    entered = try unit.read(text)
+    if least <= entered <= @highest { entered } else { none }
+  }
+
+  fn type_in(text: Str) {
+    if @typed is none { on.begin() }
+    @typed = text
+    if accepted(text) is some(entered) { on.preview(entered) }
+  }
+
+  fn finish() {
+    text = @typed.take() else return
+    if accepted(text) is some(entered) { return on.enter(entered) }
+    on.abandon()
+    if text.is_blank() { return }
+    limits = "from {unit.write(least)} to {unit.write(@highest)}"
+    toasts.show("“{text}” wasn't used. {label} takes a number {limits}, with up to two decimals.")
+  }
+
+  <span class="input">
+    if unit == :dollars { <span aria-hidden="true">"$"</span> }
+    <input
+      aria-label={label}
+      aria-invalid={@is_wrong}
+      inputmode="decimal"
+      autocomplete="off"
+      value={@typed else number.map(it => unit.digits(it)) else ""}
+      on.input={type_in(value)}
+      on.blur={finish()}
+      on.keydown.enter={finish()}
+      on.change={finish()}
+      on.keydown.escape={if @typed.take() is not none { on.abandon() }}
+    />
+    if unit == :percent { <span aria-hidden="true">"%"</span> }
+  </span>
+}

@@ -2,3 +2,8 @@
 .masthead { display: flex; flex-wrap: wrap; gap: 0.75rem 1.5rem; align-items: center; justify-content: space-between; margin-bottom: 1rem }
 h1 { font-size: 1.9rem }
 main { container-type: inline-size; display: grid; grid-template-columns: minmax(0, 1fr); gap: 1rem; align-content: start }
+.results { display: grid; grid-template-columns: minmax(0, 1fr); gap: 1rem }
+
+@container (width >= 60rem) {
+  .results { grid-template-columns: minmax(0, 7fr) minmax(0, 5.4fr) }
+}

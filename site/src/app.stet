@@ -1,9 +1,10 @@
 import site
 import widgets/toasts
 import ./notation { dollars }
-import ./rules/money { max_cents }
+import ./rules/money { Cents, max_cents }
 import ./state/pay
 import ./views/calculator { Calculator }
+import ./views/waterfall { Waterfall }
 
 const config = site.Config { base: "./" }
 
@@ -17,9 +18,15 @@ view Page() {
     </header>
     <main>
       <Calculator/>
-      if pay.salary is none { <OutOfReach/> }
+      if pay.salary is some(salary) { <Results salary={salary}/> } else { <OutOfReach/> }
     </main>
     <toasts.ToastList/>
+  </div>
+}
+
+view Results(salary: Cents) {
+  <div class="results">
+    <Waterfall worker={pay.worker} salary={salary}/>
   </div>
 }
 

@@ -4,6 +4,7 @@ import ./notation { dollars }
 import ./rules/money { Cents, max_cents }
 import ./state/pay
 import ./views/calculator { Calculator }
+import ./views/landscape { Landscape }
 import ./views/waterfall { Waterfall }
 
 const config = site.Config { base: "./" }
@@ -26,6 +27,7 @@ view Page() {
 
 view Results(salary: Cents) {
   <div class="results">
+    <Landscape salary={salary}/>
     <Waterfall worker={pay.worker} salary={salary}/>
   </div>
 }

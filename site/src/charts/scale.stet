@@ -7,8 +7,17 @@ pub fn Scale.around(values: [Int]) -> Scale {
   Scale { low: min(values.min() else 0, 0), high: max(values.max() else 0, 1) }
 }
 
+// Returns the smallest scale that has all of the values, and is wide enough to be marked.
+pub fn Scale.fitting(values: [Int]) -> Scale {
+  low = values.min() else 0
+  Scale { low, high: max(values.max() else 0, low + 1000) }
+}
+
 // Returns how far along a value is, from 0 to 100, to two decimals.
 pub fn Scale.place(self, value: Int) -> F64 { @length(value - @low) }
+
+// This is the same from the high end, since a screen is measured from its top.
+pub fn Scale.depth(self, value: Int) -> F64 { @length(@high - value) }
 
 pub fn Scale.length(self, amount: Int) -> F64 {
   (F64(amount) * 10_000.0 / F64(@high - @low)).round() / 100.0

@@ -4,9 +4,12 @@ import storage
 import ../rules/backward { salary_for }
 import ../rules/corners { corners_for }
 import ../rules/countries { Country }
+import ../rules/cutoffs { cutoffs_for }
 import ../rules/money { Cents, Rate, dollar, percent }
 import ../rules/payslip { Worker }
+import ../rules/raises { Raise }
 import ../rules/reliefs { Children }
+import ../rules/traps { traps_for }
 
 // The figure that was entered last stays put, and the other is worked out from it.
 pub type Given = salary(Cents) | take_home(Cents)
@@ -15,6 +18,7 @@ pub data Entries {
   given: Given = :salary(59_000 * dollar),
   pension_rate: Rate = 5 * percent,
   children: Children = 2,
+  raise: Raise = 2500 * dollar,
 }
 
 pub Entries is Json
@@ -30,6 +34,8 @@ pub live worker = Worker {
 }
 
 pub live corners = corners_for(@worker)
+pub live cutoffs = cutoffs_for(@worker)
+pub live traps = traps_for(@worker)
 
 // This is none while the take-home pay that's wanted is out of reach.
 pub live salary: Cents? = match @entries.given {
@@ -42,6 +48,7 @@ pub fn set_salary(cents: Cents) { @saved.change(it => it.given = :salary(cents))
 pub fn set_target(cents: Cents) { @saved.change(it => it.given = :take_home(cents)) }
 pub fn set_pension_rate(rate: Rate) { @saved.change(it => it.pension_rate = rate) }
 pub fn set_children(count: Children) { @saved.change(it => it.children = count) }
+pub fn set_raise(cents: Raise) { @saved.change(it => it.raise = cents) }
 
 pub fn go_to_best_salary() {
   if @corners.max_by(corner => @worker.take_home(corner)) is some(best) { set_salary(best) }

@@ -1,5 +1,5 @@
 #waterfall { grid-template-rows: auto 1fr; align-content: stretch }
-ol { display: grid; grid-template-columns: fit-content(38%) minmax(0, 1fr) auto; grid-auto-rows: minmax(min-content, 4rem); column-gap: 0.75rem; margin: 0; padding: 0 }
+ol { display: grid; grid-template-columns: fit-content(38%) minmax(0, 1fr) auto; grid-auto-rows: 1fr; column-gap: 0.75rem; margin: 0; padding: 0 }
 li { display: grid; grid-column: 1 / -1; grid-template-columns: subgrid; align-items: center; min-height: 2.7rem; margin: 0; line-height: 1.2; overflow-wrap: anywhere }
 small { display: block; color: var(--muted-foreground); font-size: 0.74rem }
 .total { font-weight: 650 }

@@ -1,4 +1,5 @@
 import test_tabs { css, open_tab }
+import ./helpers { styles }
 
 with test_tabs
 
@@ -29,12 +30,10 @@ test "the waterfall has each deduction and credit, with its working" {
 test "a deduction's bar hangs from the level before it, and a credit's stands on it" {
   tab = open_tab("/")
   tab.type("Yearly salary", "80000")
-  for (row, left, width) in [
-    (1, "0", "100"), (2, "95", "5"), (10, "68.5", "3.75"), (11, "0", "72.25"),
-  ] {
-    style = tab.attribute(css("#waterfall li:nth-child({row}) .bar"), "style") else ""
-    expect style.contains("left: {left}%") and style.contains("width: {width}%")
-  }
+  places = [1, 2, 10, 11].map(
+    row => styles(tab, "#waterfall li:nth-child({row}) .bar", ["left", "width"]).join(" ")
+  )
+  expect places == ["0% 100%", "95% 5%", "68.5% 3.75%", "0% 72.25%"]
 }
 
 test "a low salary shows a fading credit, and no bands that it doesn't reach" {

@@ -1,0 +1,77 @@
+import test_tabs { css, open_blank_tab, open_tab }
+import ./helpers { enter, styles }
+
+with test_tabs
+
+const slider = "Salary on the curves"
+
+test "the verdict says what a raise keeps or costs" {
+  tab = open_tab("/")
+  expect tab.texts(css("#verdict")) == ["leaves you $2,185 worse off."]
+  enter(tab, "Next raise", "1000")
+  expect tab.texts(css("#verdict")) == ["lets you keep $680, or 68%."]
+  tab.type("Yearly salary", "2000000")
+  expect tab.texts(css("#verdict")) == ["would go past $2,000,000, which is this page's limit."]
+}
+
+test "each cutoff and trap is marked at its salary, for those who have something to lose" {
+  tab = open_tab("/")
+  expect tab.texts(css("#take-home-plot .cutoff"))
+    == ["Child credit stops", "Childcare grant stops"]
+  expect styles(tab, "#kept-plot .cutoff + .cutoff", ["left"]) == ["64.29%"]
+  tab.click("Close-up")
+  expect styles(tab, "#kept-plot .trap", ["left", "width"]) == ["50%", "24.49%"]
+  tab.type("Children", "0")
+  expect tab.count(css("#landscape .cutoff, #landscape .trap")) == 0
+}
+
+test "the curves pass through the right points" {
+  tab = open_tab("/")
+  tab.click("Close-up")
+
+  // From $45,000 to $75,000, take-home pay goes 40,600, 50,800, 47,200, 52,100 and 54,950.
+  expect tab.texts(css("#take-home-plot .rule")) == ["$40k", "$45k", "$50k", "$55k"]
+  expect tab.attribute(css("#take-home-plot .above polyline"), "points")
+    == "0,96.25 50,32.5 50,55 83.33,24.38 100,6.56"
+
+  // The share that's kept goes 68%, −76%, −95%, 49% and 57%.
+  expect tab.texts(css("#kept-plot .rule")) == ["−100%", "−50%", "0%", "50%", "100%"]
+  expect tab.attribute(css("#kept-plot .below polyline"), "points")
+    == "0,16 41.67,16 41.67,88 50,97.5 50,25.5 75,25.5 83.33,21.5 100,21.5"
+  expect styles(tab, "#take-home-plot .dot", ["left", "top"]) == ["46.67%", "36.75%"]
+  expect styles(tab, "#kept-plot .dot", ["left", "top"]) == ["46.67%", "93.7%"]
+}
+
+test "a drag sets the salary on an axis that holds still, and hovering only reads it" {
+  tab = open_tab("/")
+  tab.click("Close-up")
+  width = tab.bounding_box(slider).width
+  tab.point_at(slider, width * 0.9, 50.0)
+  expect tab.texts(css(".pointed")) == ["$72,000 takes home $53,240"]
+  expect tab.value("Yearly salary") == "59,000"
+  tab.pointer_down()
+  tab.point_at(slider, width * 0.1, 50.0)
+  tab.pointer_up()
+  tab.point_at(slider, width * 0.5, 50.0)
+  expect tab.value("Yearly salary") == "48,000"
+}
+
+test "a finger that scrolls past the curves leaves the salary alone" {
+  tab = open_blank_tab()
+  tab.add_touch_screen()
+  tab.resize(390, 700)
+  tab.visit("/")
+  tab.finger_down(slider, 30.0, 150.0)
+  tab.finger_move(slider, 30.0, 20.0)
+  tab.finger_up()
+  expect tab.value("Yearly salary") == "59,000"
+}
+
+test "the arrow keys move the salary, and stop at zero" {
+  tab = open_tab("/")
+  tab.press_in(slider, "right")
+  expect tab.value("Yearly salary") == "59,500"
+  tab.type("Yearly salary", "100")
+  tab.press_in(slider, "left")
+  expect tab.value("Yearly salary") == "0"
+}

@@ -3,6 +3,8 @@
 h1 { font-size: 1.9rem }
 main { container-type: inline-size; display: grid; grid-template-columns: minmax(0, 1fr); gap: 1rem; align-content: start }
 .results { display: grid; grid-template-columns: minmax(0, 1fr); gap: 1rem }
+.details { display: flex; flex-wrap: wrap; gap: 1rem }
+.details > :global(.card) { flex: 1 1 20rem; min-width: 0 }
 
 @container (width >= 60rem) {
   .results { grid-template-columns: minmax(0, 7fr) minmax(0, 5.4fr) }

@@ -5,6 +5,7 @@ import ./rules/money { Cents, max_cents }
 import ./state/pay
 import ./views/calculator { Calculator }
 import ./views/landscape { Landscape }
+import ./views/trap_list { TrapList }
 import ./views/waterfall { Waterfall }
 
 const config = site.Config { base: "./" }
@@ -29,6 +30,9 @@ view Results(salary: Cents) {
   <div class="results">
     <Landscape salary={salary}/>
     <Waterfall worker={pay.worker} salary={salary}/>
+  </div>
+  <div class="details">
+    <TrapList salary={salary}/>
   </div>
 }
 

@@ -3,6 +3,7 @@ import ./notation { dollars, percentage }
 import ./rules/money { Cents }
 import ./rules/payslip { Source, Worker }
 import ./rules/reliefs { Relief }
+import ./rules/traps { Trap }
 
 pub fn title_of(source: Source) -> Text {
   match source {
@@ -37,4 +38,17 @@ pub fn state_of(relief: Relief, worker: Worker, salary: Cents) -> Text {
   } else {
     "fading from {dollars(full)}"
   }
+}
+
+// Names what's lost on the way down to a trap's bottom.
+pub fn cause_of(trap: Trap, worker: Worker) -> Text {
+  var causes = List<Text>()
+  for relief in worker.system.credits + worker.system.allowances {
+    // A fade may take one cent at another relief's cutoff, and isn't to blame for that.
+    if worker.worth(relief, trap.edge) - worker.worth(relief, trap.bottom) > 1 {
+      causes.push("{relief.name} {relief.withdrawal.name}")
+    }
+  }
+
+  if causes.is_empty() { "the rates add up to over 100%" } else { causes.join(" and ") }
 }

@@ -50,6 +50,10 @@ pub fn set_pension_rate(rate: Rate) { @saved.change(it => it.pension_rate = rate
 pub fn set_children(count: Children) { @saved.change(it => it.children = count) }
 pub fn set_raise(cents: Raise) { @saved.change(it => it.raise = cents) }
 
+pub fn set_job(cents: Cents, pension_rate: Rate) {
+  set_entries(Entries { ..@entries, given: :salary(cents), pension_rate })
+}
+
 pub fn go_to_best_salary() {
   if @corners.max_by(corner => @worker.take_home(corner)) is some(best) { set_salary(best) }
 }

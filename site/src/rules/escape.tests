@@ -1,0 +1,15 @@
+import ./samples { parent_in }
+
+test "just past a cutoff, a little more pension wins the credit back" {
+  // 8.8% of $62,500 leaves $57,000. That saves $2,375 more, which cuts tax by $950.
+  expect pension_escape(parent_in(:cliffland), 62_500_00)
+    == Escape { pension_rate: 880, gain: 2175_00 }
+}
+
+test "the rate is rounded up, since rounding down would miss the credit" {
+  expect pension_escape(parent_in(:cliffland), 60_000_01)?.pension_rate == 510
+}
+
+test "nothing is offered where saving more leaves less in hand" {
+  expect pension_escape(parent_in(:cliffland), each(0, 60_000_00, 75_000_00)) is none
+}

@@ -25,3 +25,10 @@ p, h1, h2, h3 { margin: 0 }
 .card > header { display: flex; flex-wrap: wrap; gap: 0.5rem 1rem; align-items: center; justify-content: space-between }
 .note { color: var(--muted-foreground); font-size: 0.82rem }
 .loss { color: var(--trap) }
+
+/* A ledger is a list of amounts that ends in their total. */
+.ledger { display: grid; gap: 0.45rem; margin: 0 }
+.ledger > div { display: flex; justify-content: space-between; gap: 1rem }
+.ledger > div:last-child { padding-top: 0.45rem; border-top: 1px solid var(--foreground); font-weight: 650 }
+.ledger dt { margin: 0; color: inherit; font: inherit; overflow-wrap: anywhere }
+.ledger dd { margin: 0; font-variant-numeric: tabular-nums; white-space: nowrap }

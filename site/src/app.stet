@@ -3,8 +3,10 @@ import widgets/toasts
 import ./notation { dollars }
 import ./rules/money { Cents, max_cents }
 import ./state/pay
+import ./views/band_ladder { BandLadder }
 import ./views/calculator { Calculator }
 import ./views/landscape { Landscape }
+import ./views/raise_breakdown { RaiseBreakdown }
 import ./views/trap_list { TrapList }
 import ./views/waterfall { Waterfall }
 
@@ -32,7 +34,9 @@ view Results(salary: Cents) {
     <Waterfall worker={pay.worker} salary={salary}/>
   </div>
   <div class="details">
+    <RaiseBreakdown worker={pay.worker} salary={salary} raise={pay.entries.raise}/>
     <TrapList salary={salary}/>
+    <BandLadder worker={pay.worker} salary={salary}/>
   </div>
 }
 

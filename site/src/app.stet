@@ -1,4 +1,5 @@
 import site
+import widgets/dialog
 import widgets/toasts
 import ./notation { dollars }
 import ./rules/money { Cents, max_cents }
@@ -7,6 +8,7 @@ import ./views/band_ladder { BandLadder }
 import ./views/calculator { Calculator }
 import ./views/landscape { Landscape }
 import ./views/raise_breakdown { RaiseBreakdown }
+import ./views/toolbar { Toolbar }
 import ./views/trap_list { TrapList }
 import ./views/waterfall { Waterfall }
 
@@ -19,11 +21,13 @@ view Page() {
         <h1>"From Gross to Take-Home"</h1>
         <p>"Where a salary goes, and where a raise leaves less in hand. The taxes are invented."</p>
       </hgroup>
+      <Toolbar/>
     </header>
     <main>
       <Calculator/>
       if pay.salary is some(salary) { <Results salary={salary}/> } else { <OutOfReach/> }
     </main>
+    <dialog.ConfirmDialog/>
     <toasts.ToastList/>
   </div>
 }

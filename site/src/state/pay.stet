@@ -3,13 +3,13 @@ import json { Json }
 import storage
 import ../rules/backward { salary_for }
 import ../rules/corners { corners_for }
-import ../rules/countries { Country }
 import ../rules/cutoffs { cutoffs_for }
 import ../rules/money { Cents, Rate, dollar, percent }
 import ../rules/payslip { Worker }
 import ../rules/raises { Raise }
 import ../rules/reliefs { Children }
 import ../rules/traps { traps_for }
+import ./law
 
 // The figure that was entered last stays put, and the other is worked out from it.
 pub type Given = salary(Cents) | take_home(Cents)
@@ -28,7 +28,7 @@ live saved = storage.slot("entries", Entries {})
 pub live entries = @saved.value
 
 pub live worker = Worker {
-  system: Country.cliffland.system(),
+  system: law.rules,
   pension_rate: @entries.pension_rate,
   children: @entries.children,
 }

@@ -9,3 +9,12 @@ main { container-type: inline-size; display: grid; grid-template-columns: minmax
 @container (width >= 60rem) {
   .results { grid-template-columns: minmax(0, 7fr) minmax(0, 5.4fr) }
 }
+
+/* The rules cover the lower half of a narrow window, and stand beside the figures in a wide one. */
+.page.editing { padding-bottom: 55dvh }
+.page :global(#editor) { position: fixed; z-index: 5; inset: 48dvh 0 0; border-radius: 0; box-shadow: 0 0 1.5rem #0003 }
+
+@media (width >= 56rem) {
+  .page.editing { max-width: 109rem; padding-right: 24.5rem; padding-bottom: 3rem }
+  .page :global(#editor) { inset: 0 0 0 auto; width: 23rem; box-shadow: none }
+}

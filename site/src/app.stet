@@ -1,11 +1,13 @@
 import site
 import widgets/dialog
 import widgets/toasts
+import widgets/tooltips
 import ./notation { dollars }
 import ./rules/money { Cents, max_cents }
 import ./state/pay
 import ./views/band_ladder { BandLadder }
 import ./views/calculator { Calculator }
+import ./views/editor { Editor }
 import ./views/landscape { Landscape }
 import ./views/raise_breakdown { RaiseBreakdown }
 import ./views/toolbar { Toolbar }
@@ -15,20 +17,29 @@ import ./views/waterfall { Waterfall }
 const config = site.Config { base: "./" }
 
 view Page() {
-  <div class="page">
+  var is_editing = false
+
+  fn close_editor() {
+    @is_editing = false
+    Window.focus("edit-rules")
+  }
+
+  <div class="page" class.editing={@is_editing}>
     <header class="masthead">
       <hgroup>
         <h1>"From Gross to Take-Home"</h1>
         <p>"Where a salary goes, and where a raise leaves less in hand. The taxes are invented."</p>
       </hgroup>
-      <Toolbar/>
+      <Toolbar is_editing={edit @is_editing}/>
     </header>
+    if @is_editing { <Editor on.close={close_editor()}/> }
     <main>
       <Calculator/>
       if pay.salary is some(salary) { <Results salary={salary}/> } else { <OutOfReach/> }
     </main>
     <dialog.ConfirmDialog/>
     <toasts.ToastList/>
+    <tooltips.Tooltips/>
   </div>
 }
 

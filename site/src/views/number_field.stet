@@ -20,6 +20,13 @@ pub view NumberField(
   live highest = if unit == :percent { full_rate } else { most }
   live is_wrong = @typed is some(text) and not text.is_blank() and accepted(text) is none
 
+  // If a row is removed, its field may go to the next row, which mustn't get what was being typed.
+  task forget_typing {
+    restart on label
+
+    @typed = none
+  }
+
   fn accepted(text: Str) -> Int? {
     entered = try unit.read(text)
     if least <= entered <= @highest { entered } else { none }

@@ -21,7 +21,7 @@ fn may_replace_rules(others: Str) -> Bool {
     )
 }
 
-pub view Toolbar() {
+pub view Toolbar(edit is_editing: Bool) {
   <div class="row">
     <menus.Select aria-label="Tax system">
       view label() {
@@ -38,5 +38,14 @@ pub view Toolbar() {
         </menus.Option>
       }
     </menus.Select>
+    <button
+      class="primary"
+      id="edit-rules"
+      aria-expanded={@is_editing}
+      on.click={@is_editing = not @is_editing}
+    >
+      <Icon name={icons.sliders_horizontal}/>
+      "Edit the rules"
+    </button>
   </div>
 }

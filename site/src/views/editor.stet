@@ -1,0 +1,155 @@
+// The panel in which the tax system is edited, beside the figures that it changes.
+import icons { Icon }
+import ../rules/bands { Band, max_bands }
+import ../rules/money { dollar, full_rate, max_cents, percent }
+import ../rules/reliefs { Relief }
+import ../rules/system { Contribution, max_rules }
+import ../state/law
+import ./rule_fields { BandFields, ContributionFields, ReliefFields }
+
+const new_allowance = Relief { name: "New allowance", amount: 1000 * dollar }
+const new_credit = Relief { name: "New credit", amount: 1000 * dollar }
+
+const new_contribution = Contribution {
+  name: "New contribution",
+  band: Band { from: 0, to: 50_000 * dollar, rate: percent },
+}
+
+const new_band_gap = 25_000 * dollar
+
+pub view Editor(on.close) {
+  <aside class="card" id="editor" aria-label="Tax rules" tabindex="-1" autofocus>
+    <header>
+      <h2>"The rules"</h2>
+      <div>
+        <button
+          class="ghost icon"
+          aria-label="Undo"
+          data-tip="Undo"
+          disabled={not law.can_undo}
+          on.click={law.step_back()}
+        >
+          <Icon name={icons.undo_2}/>
+        </button>
+        <button
+          class="ghost icon"
+          aria-label="Redo"
+          data-tip="Redo"
+          disabled={not law.can_redo}
+          on.click={law.step_forward()}
+        >
+          <Icon name={icons.redo_2}/>
+        </button>
+        <button
+          class="ghost icon"
+          aria-label="Close the rules"
+          data-tip="Close"
+          on.click={on.close()}
+        >
+          <Icon name={icons.x}/>
+        </button>
+      </div>
+    </header>
+    <p class="note">
+      "Amounts are yearly, and income is salary less pension. An entry applies when you press Enter or leave its field."
+    </p>
+    <Allowances/>
+    <Bands/>
+    <Contributions/>
+    <Credits/>
+  </aside>
+}
+
+view Allowances() {
+  <Group
+    title="Allowances"
+    hint="These come off income before it's taxed."
+    add_label="Add an allowance"
+    can_add={law.rules.allowances.size < max_rules}
+    on.add={law.change(it => it.allowances.push(new_allowance))}
+  >
+    for at, allowance in law.rules.allowances key at {
+      <ReliefFields
+        relief={allowance}
+        on.edit={law.change(it => it.allowances[at] = value)}
+        on.remove={law.change(it => _ = it.allowances.remove(at))}
+      />
+    }
+  </Group>
+}
+
+view Bands() {
+  live top = law.rules.schedule.top()
+  live next_start = @top.from + new_band_gap
+
+  fn add_band() {
+    (from, rate) = (@next_start, min(@top.rate + 5 * percent, full_rate))
+    law.change(it => it.schedule.add_top(from, rate))
+  }
+
+  <Group
+    title="Tax bands"
+    hint="Each rate touches only the taxable income in its band."
+    add_label="Add a band"
+    can_add={law.rules.schedule.bands.size < max_bands and @next_start < max_cents}
+    on.add={add_band()}
+  >
+    for at in 0..law.rules.schedule.bands.size {
+      <BandFields
+        schedule={law.rules.schedule}
+        at={at}
+        on.edit={law.change(it => it.schedule = value)}
+      />
+    }
+  </Group>
+}
+
+view Contributions() {
+  <Group
+    title="Contributions"
+    hint="These are charged on salary, up to a cap."
+    add_label="Add a contribution"
+    can_add={law.rules.contributions.size < max_rules}
+    on.add={law.change(it => it.contributions.push(new_contribution))}
+  >
+    for at, contribution in law.rules.contributions key at {
+      <ContributionFields
+        rule={contribution}
+        on.edit={law.change(it => it.contributions[at] = value)}
+        on.remove={law.change(it => _ = it.contributions.remove(at))}
+      />
+    }
+  </Group>
+}
+
+view Credits() {
+  <Group
+    title="Credits"
+    hint="These are paid in cash, even if no tax is due."
+    add_label="Add a credit"
+    can_add={law.rules.credits.size < max_rules}
+    on.add={law.change(it => it.credits.push(new_credit))}
+  >
+    for at, credit in law.rules.credits key at {
+      <ReliefFields
+        relief={credit}
+        on.edit={law.change(it => it.credits[at] = value)}
+        on.remove={law.change(it => _ = it.credits.remove(at))}
+      />
+    }
+  </Group>
+}
+
+view Group(title: Str, hint: Str, add_label: Str, can_add: Bool, on.add, children: view()) {
+  <section>
+    <div>
+      <h3>{title}</h3>
+      <p class="note">{hint}</p>
+    </div>
+    children()
+    <button class="small ghost add" disabled={not can_add} on.click={on.add()}>
+      <Icon name={icons.plus}/>
+      {add_label}
+    </button>
+  </section>
+}

@@ -9,6 +9,7 @@ import ./views/band_ladder { BandLadder }
 import ./views/calculator { Calculator }
 import ./views/editor { Editor }
 import ./views/landscape { Landscape }
+import ./views/offers { Offers }
 import ./views/raise_breakdown { RaiseBreakdown }
 import ./views/toolbar { Toolbar }
 import ./views/trap_list { TrapList }
@@ -36,6 +37,7 @@ view Page() {
     <main>
       <Calculator/>
       if pay.salary is some(salary) { <Results salary={salary}/> } else { <OutOfReach/> }
+      <Offers/>
     </main>
     <dialog.ConfirmDialog/>
     <toasts.ToastList/>

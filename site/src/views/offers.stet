@@ -1,0 +1,78 @@
+// The table of job offers, which is kept in the browser.
+import icons { Icon }
+import storage
+import extra/data_table
+import ../notation { exact_dollars, percentage, signed_dollars }
+import ../rules/shortlist { Outcome, Shortlist }
+import ../state/pay
+import ./rule_fields { NameField, RemoveButton }
+
+live saved = storage.slot("offers", Shortlist {})
+
+fn keep_offer() {
+  salary = pay.salary else return
+  pension_rate = pay.entries.pension_rate
+  @saved.change(it => it.add(salary, pension_rate))
+}
+
+fn show(outcome: Outcome) {
+  pay.set_job(outcome.offer.salary, outcome.offer.pension_rate)
+  Window.scroll_into_view("calculator")
+}
+
+pub view Offers() {
+  live can_keep =
+    pay.salary is some(salary) and not @saved.value.has(salary, pay.entries.pension_rate)
+  live columns = [
+    data_table.column("offer.name", "Offer"),
+    data_table.column("offer.salary", "Salary"),
+    data_table.column("pension", "Into the pension"),
+    data_table.column("take_home", "Take-home"),
+    data_table.column("behind", "Against the best"),
+    data_table.actions_column("Actions", width: 128),
+  ]
+  live outcomes = @saved.value.outcomes(pay.worker)
+  live table =
+    data_table.table(@outcomes, outcome => "{outcome.offer.id}", @columns, is_paged: false)
+
+  <section class="card" id="offers" tabindex="-1">
+    <header>
+      <h2>"Weigh your offers"</h2>
+      <button disabled={not @can_keep} on.click={keep_offer()}>
+        <Icon name={icons.bookmark_plus}/>
+        "Keep this salary as an offer"
+      </button>
+    </header>
+    if @outcomes.is_empty() {
+      <p class="note">
+        "Keep this salary and pension, and then enter another, to see which leaves more in hand."
+      </p>
+    } else {
+      <data_table.Table table={@table} label="Offers" class="in-pane" style.max-height="80vh">
+        view cell(outcome, field) { <Cell outcome={outcome} field={field}/> }
+      </data_table.Table>
+    }
+  </section>
+}
+
+view Cell(outcome: Outcome, field: Str) {
+  offer = outcome.offer
+
+  match field {
+    "offer.name" => <NameField
+      name={offer.name}
+      on.rename={@saved.change(it => it.rename(offer.id, value))}
+    />
+    "offer.salary" => "{exact_dollars(offer.salary)}"
+    "pension" => "{exact_dollars(outcome.pension)} ({percentage(offer.pension_rate)})"
+    "take_home" => <b>{exact_dollars(outcome.take_home)}</b>
+    "behind" if outcome.behind == 0 => <span class="badge success">"Most in hand"</span>
+    "behind" => <span class="loss">{signed_dollars(-outcome.behind)}</span>
+    else => {
+      <button class="small ghost" aria-label="Show {offer.name}" on.click={show(outcome)}>
+        "Show"
+      </button>
+      <RemoveButton name={offer.name} on.remove={@saved.change(it => it.remove(offer.id))}/>
+    }
+  }
+}

@@ -1,0 +1,43 @@
+import test_tabs { BrowserTab, css, open_tab }
+import ./helpers { enter }
+
+with test_tabs
+
+const keep = "Keep this salary as an offer"
+
+fn with_two_offers() -> BrowserTab {
+  tab = open_tab("/")
+  tab.click(keep)
+  tab.type("Yearly salary", "62500")
+  tab.type("Pension", "4")
+  tab.click(keep)
+  tab
+}
+
+test "the higher offer can take home less, and that depends on the children" {
+  tab = with_two_offers()
+  expect tab.texts(css("#offers td b")) == ["$50,120.00", "$48,800.00"]
+  expect tab.is_visible("$2,950.00 (5%)") and tab.is_visible("$2,500.00 (4%)")
+  expect tab.texts(css("#offers .badge, #offers .loss")) == ["Most in hand", "−$1,320.00"]
+  tab.type("Children", "0")
+  expect tab.texts(css("#offers .badge, #offers .loss")) == ["−$2,280.00", "Most in hand"]
+}
+
+test "an offer is kept once, and can be renamed, shown and removed after a reload" {
+  tab = with_two_offers()
+  expect tab.is_disabled(keep)
+  enter(tab, "Rename Offer 1", "Bakery")
+  tab.reload()
+  tab.click("Show Bakery")
+  expect tab.value("Yearly salary") == "59,000" and tab.value("Pension") == "5"
+  tab.click("Remove Bakery")
+  expect tab.texts(css("#offers td b")) == ["$48,800.00"] and not tab.is_disabled(keep)
+}
+
+test "two tabs add to the same list" {
+  (first, second) = (open_tab("/"), open_tab("/"))
+  first.click(keep)
+  second.type("Yearly salary", "58000")
+  second.click(keep)
+  expect first.texts(css("#offers td b")) == ["$50,120.00", "$49,440.00"]
+}

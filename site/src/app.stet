@@ -1,5 +1,4 @@
 import site
-import widgets/dialog
 import widgets/toasts
 import widgets/tooltips
 import ./notation { dollars }
@@ -11,7 +10,7 @@ import ./views/editor { Editor }
 import ./views/landscape { Landscape }
 import ./views/offers { Offers }
 import ./views/raise_breakdown { RaiseBreakdown }
-import ./views/toolbar { Toolbar }
+import ./views/toolbar { ReplaceDialog, Toolbar }
 import ./views/trap_list { TrapList }
 import ./views/waterfall { Waterfall }
 
@@ -39,7 +38,7 @@ view Page() {
       if pay.salary is some(salary) { <Results salary={salary}/> } else { <OutOfReach/> }
       <Offers/>
     </main>
-    <dialog.ConfirmDialog/>
+    <ReplaceDialog/>
     <toasts.ToastList/>
     <tooltips.Tooltips/>
   </div>

@@ -18,8 +18,6 @@ pub fn change(make_change: fn(edit System)) {
   @saved.set(next)
 }
 
-pub fn adopt(other: System) { change(it => it = other) }
-
 pub fn step_back() {
   var next = copy @rules
   if @history.undo(edit next) { @saved.set(next) }

@@ -2,23 +2,12 @@ import icons { Icon }
 import widgets/dialog
 import widgets/menus
 import ../rules/countries { Country }
+import ../state/adoption { Proposal }
 import ../state/law
+import ../state/sharing
 
-action move_to(country: Country) {
-  skip if running
-
-  if await may_replace_rules("{country.title}'s") { law.adopt(country.system()) }
-}
-
-// Undo doesn't outlast a reload, so someone's own rules aren't replaced without asking.
-fn may_replace_rules(others: Str) -> Bool {
-  law.country is not none
-    or await dialog.confirm(
-      "Replace your own rules with {others}?",
-      accept: "Replace",
-      decline: "Keep mine",
-      is_destructive: true,
-    )
+fn move_to(country: Country) {
+  adoption.propose(Proposal { whose: "{country.title}'s", rules: country.system() })
 }
 
 pub view Toolbar(edit is_editing: Bool) {
@@ -39,6 +28,14 @@ pub view Toolbar(edit is_editing: Bool) {
       }
     </menus.Select>
     <button
+      class="icon"
+      aria-label="Copy a link"
+      data-tip="Copy a link to this"
+      on.click={sharing.copy_link()}
+    >
+      <Icon name={icons.link}/>
+    </button>
+    <button
       class="primary"
       id="edit-rules"
       aria-expanded={@is_editing}
@@ -48,4 +45,20 @@ pub view Toolbar(edit is_editing: Bool) {
       "Edit the rules"
     </button>
   </div>
+}
+
+pub view ReplaceDialog() {
+  proposal = adoption.waiting else return
+
+  <dialog.AlertDialog
+    class="confirm"
+    aria-labelledby="replace-question"
+    on.close={adoption.decline()}
+  >
+    <h2 id="replace-question">"Replace your own rules with {proposal.whose}?"</h2>
+    <div class="confirm-buttons">
+      <button on.click={adoption.decline()}>"Keep mine"</button>
+      <button class="danger" on.click={adoption.accept()}>"Replace"</button>
+    </div>
+  </dialog.AlertDialog>
 }

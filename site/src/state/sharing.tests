@@ -1,0 +1,40 @@
+import test_tabs { open_tab }
+import ../views/helpers { enter }
+
+with test_tabs
+
+// Returns the address of a page whose take-home pay is $50,440.
+fn shared_link() -> Text {
+  tab = open_tab("/", browser: "sender")
+  tab.click("Edit the rules")
+  enter(tab, "Band 1 rate", "0")
+  enter(tab, "Yearly salary", "58000")
+  tab.click("Copy a link")
+  copied = tab.copied() else panic("nothing was copied")
+  "/#{copied.cut('#').1 else panic("the link has no fragment")}"
+}
+
+test "a link brings the rules and the pay to another browser, once" {
+  tab = open_tab(shared_link())
+  expect tab.value("Take-home pay") == "50,440"
+  enter(tab, "Yearly salary", "59000")
+  tab.reload()
+  expect tab.value("Take-home pay") == "51,120"
+}
+
+test "a link asks before it replaces someone's own rules" {
+  link = shared_link()
+  tab = open_tab("/")
+  tab.click("Edit the rules")
+  enter(tab, "Band 1 rate", "20")
+  tab.visit(link)
+  (answer, take_home) = each(("Keep mine", "49,120"), ("Replace", "50,440"))
+  tab.click(answer)
+  expect tab.value("Take-home pay") == take_home
+}
+
+test "a link that's cut short changes nothing, and says so" {
+  tab = open_tab(shared_link()[..90])
+  expect tab.is_visible("That link is damaged, so nothing was changed.")
+  expect tab.value("Take-home pay") == "50,120"
+}

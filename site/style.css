@@ -22,7 +22,7 @@ h2 { font-size: 1.3rem }
 p, h1, h2, h3 { margin: 0 }
 
 .card { display: grid; gap: 0.9rem; align-content: start; grid-template-columns: minmax(0, 1fr) }
-.card > header { display: flex; flex-wrap: wrap; gap: 0.5rem 1rem; align-items: center; justify-content: space-between }
+.card > header { margin: 0; display: flex; flex-wrap: wrap; gap: 0.5rem 1rem; align-items: center; justify-content: space-between }
 .note { color: var(--muted-foreground); font-size: 0.82rem }
 .loss { color: var(--trap) }
 

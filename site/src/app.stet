@@ -1,4 +1,5 @@
 import site
+import storage
 import widgets/toasts
 import widgets/tooltips
 import ./notation { dollars }
@@ -17,10 +18,12 @@ import ./views/waterfall { Waterfall }
 const config = site.Config { base: "./" }
 
 view Page() {
-  var is_editing = false
+  // The rules stay open through a reload, so that the page comes back scrolled to the same place.
+  live editing = storage.slot("editing", false, area: :session)
+  live is_editing = @editing.value
 
   fn close_editor() {
-    @is_editing = false
+    @editing.set(false)
     Window.focus("edit-rules")
   }
 
@@ -30,7 +33,7 @@ view Page() {
         <h1>"From Gross to Take-Home"</h1>
         <p>"Where a salary goes, and where a raise leaves less in hand. The taxes are invented."</p>
       </hgroup>
-      <Toolbar is_editing={edit @is_editing}/>
+      <Toolbar is_editing={@is_editing} on.toggle={@editing.set(not @is_editing)}/>
     </header>
     if @is_editing { <Editor on.close={close_editor()}/> }
     <main>
@@ -51,7 +54,7 @@ view Results(salary: Cents) {
   </div>
   <div class="details">
     <RaiseBreakdown worker={pay.worker} salary={salary} raise={pay.entries.raise}/>
-    <TrapList salary={salary}/>
+    <TrapList/>
     <BandLadder worker={pay.worker} salary={salary}/>
   </div>
 }

@@ -41,7 +41,7 @@ pub view Calculator() {
       <LiveField label="Take-home pay" number={@shown} on.enter={pay.set_target(value)}/>
       <small id="take-home-note">
         if @shown is some(amount) { "{monthly(amount)} " }
-        if @is_backward { "This is your target." } else { "Type a target to work backward." }
+        if @is_backward { "This is your target." } else { "Or type a target." }
       </small>
     </label>
   </section>

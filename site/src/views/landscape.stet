@@ -8,11 +8,13 @@ import ../state/pay
 import ./number_field { NumberField }
 import ./plot { Plot, height_parts }
 import ./salary_slider { SalarySlider }
+import ./standing { Standing }
 
 // A small raise over a cliff loses many times itself, and to show all of that would flatten the
 // rest.
 const lowest_share_shown = -2 * full_rate
 const label_lanes = 8
+const lane_pixels = 19
 
 pub view Landscape(salary: Cents) {
   var is_close_up = false
@@ -46,6 +48,7 @@ pub view Landscape(salary: Cents) {
       <span class="key">"shaded stretch"</span>
       ", some lower salary takes home more."
     </p>
+    <Standing salary={salary}/>
   </section>
 }
 
@@ -132,9 +135,11 @@ view Hazards(across: Scale, has_labels: Bool = false) {
   for at, cutoff in pay.cutoffs key at {
     if not across.has(cutoff.salary) { continue }
     place = across.place(cutoff.salary)
-    <div class="cutoff" class.flipped={place > 66.0} style.left="{place}%">
+    <div class="cutoff" style.left="{place}%">
       if has_labels {
-        <span style.bottom="{4 + at % label_lanes * 19}px">"{cutoff.relief.name} stops"</span>
+        <span style.translate="{-place}%" style.bottom="{4 + at % label_lanes * lane_pixels}px">
+          "{cutoff.relief.name} stops"
+        </span>
       }
     </div>
   }

@@ -10,9 +10,9 @@ fn move_to(country: Country) {
   adoption.propose(Proposal { whose: "{country.title}'s", rules: country.system() })
 }
 
-pub view Toolbar(edit is_editing: Bool) {
+pub view Toolbar(is_editing: Bool, on.toggle) {
   <div class="row">
-    <menus.Select aria-label="Tax system">
+    <menus.Select class="system" aria-label="Tax system">
       view label() {
         <Icon name={icons.landmark}/>
         {law.country?.title else "Your own rules"}
@@ -23,7 +23,9 @@ pub view Toolbar(edit is_editing: Bool) {
           aria-label={country.title}
           on.click={move_to(country)}
         >
-          <span><b>{country.title}</b> <br/> <span class="note">{country.summary}</span></span>
+          <span class="country">
+            <b>{country.title}</b> <br/> <span class="note">{country.summary}</span>
+          </span>
         </menus.Option>
       }
     </menus.Select>
@@ -35,12 +37,7 @@ pub view Toolbar(edit is_editing: Bool) {
     >
       <Icon name={icons.link}/>
     </button>
-    <button
-      class="primary"
-      id="edit-rules"
-      aria-expanded={@is_editing}
-      on.click={@is_editing = not @is_editing}
-    >
+    <button class="primary" id="edit-rules" aria-expanded={is_editing} on.click={on.toggle()}>
       <Icon name={icons.sliders_horizontal}/>
       "Edit the rules"
     </button>

@@ -1,49 +1,21 @@
-// The traps and cutoffs in words, and where the salary stands among them.
-import ../notation { dollars, percentage }
-import ../rules/escape { pension_escape }
+// The traps and cutoffs in words.
+import ../notation { dollars }
 import ../rules/money { Cents }
 import ../state/pay
 import ../wording { cause_of }
 
-pub view TrapList(salary: Cents) {
-  <section class="card" id="traps" tabindex="-1">
+pub view TrapList() {
+  <section class="card" id="traps">
     <h2>"Where more pay means less"</h2>
-    <Standing salary={salary}/>
-    if not pay.traps.is_empty() { <Traps/> }
+    if pay.traps.is_empty() {
+      <p class="note">
+        "Nowhere, apart from small change. To see a trap, edit the rules so that a credit stops."
+      </p>
+    } else {
+      <Traps/>
+    }
     if not pay.cutoffs.is_empty() { <Cutoffs/> }
   </section>
-}
-
-view Standing(salary: Cents) {
-  live current = pay.traps.first_where(trap => trap.has(salary))
-  live behind = pay.worker.take_home(@current?.edge else salary) - pay.worker.take_home(salary)
-
-  <p id="standing" class.loss={@behind > 0}>
-    if @current is some(trap) and @behind > 0 {
-      "You're in a trap. A salary of {dollars(trap.edge)} takes home {dollars(@behind)} more than yours."
-    } else if pay.traps.first_where(trap => trap.edge >= salary) is some(trap) {
-      if trap.edge == salary {
-        "You're at the very edge of a trap."
-      } else {
-        "The next trap starts {dollars(trap.edge - salary)} above your salary."
-      }
-    } else if pay.traps.is_empty() {
-      "These rules have no traps for you."
-    } else {
-      "No trap starts above your salary."
-    }
-  </p>
-  if pension_escape(pay.worker, salary) is some(way_out) {
-    rate = percentage(way_out.pension_rate)
-    <div class="way-out">
-      <p>
-        "With {rate} going into your pension, you'd save more and take home {dollars(way_out.gain)} more."
-      </p>
-      <button on.click={pay.set_job(salary, way_out.pension_rate)}>
-        "Raise the pension to {rate}"
-      </button>
-    </div>
-  }
 }
 
 view Traps() {

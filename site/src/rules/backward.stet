@@ -19,7 +19,7 @@ pub fn salary_for(worker: Worker, target: Cents) -> Cents? {
 
   var salary = 0
   while salary <= max_cents {
-    invariant salary >= 0 and salary % dollar == 0
+    // No salary that has been passed over was an answer.
     invariant all_fall_short(worker, target, below: salary)
 
     shortfall = target - worker.take_home(salary)

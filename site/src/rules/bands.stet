@@ -1,6 +1,6 @@
 // A band charges a rate on one slice of an amount. Income tax is a schedule of bands.
 import json { Json }
-import ./money { Cents, Rate, excess, max_cents, share, share_keeps_pace }
+import ./money { Cents, Rate, excess, max_cents, share }
 
 pub const max_bands = 10
 
@@ -31,8 +31,6 @@ pub proof fn charges_only_inside(band: Band, less: Cents, more: Cents) {
   require less <= more
   claim 0 <= band.charge(more) - band.charge(less) <= more - less
   claim if more <= band.from or less >= band.to { band.charge(more) == band.charge(less) }
-
-  share_keeps_pace(band.slice(less), band.slice(more), band.rate)
 }
 
 // The bands cover every income, with no gap and no overlap.

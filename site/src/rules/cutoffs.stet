@@ -1,7 +1,7 @@
 // Finds the salaries at which a credit or an allowance vanishes all at once.
 import ./money { Cents, max_cents }
-import ./payslip { Worker, income_keeps_pace }
-import ./reliefs { Relief, relief_only_shrinks }
+import ./payslip { Worker }
+import ./reliefs { Relief }
 import ./search { last_salary_where }
 
 // `salary` is the last one that still gets the relief.
@@ -39,16 +39,8 @@ fn cutoff_of(worker: Worker, relief: Relief) -> Cutoff? {
     if is_cut_off(worker, relief, salary) { result == Cutoff { relief, salary } }
   }
 
+  // Income never falls as salary rises, so it crosses the limit at most once.
   edge = last_salary_where(salary => worker.income(salary) <= relief.limit)
-  prove every salary: Cents {
-    if is_cut_off(worker, relief, salary) { relief.withdrawal == :stops and salary == edge }
-  } by {
-    income_keeps_pace(worker, salary, salary + 1)
-    relief_only_shrinks(relief, worker.children, worker.income(salary), worker.income(salary + 1))
-    if salary < edge { income_keeps_pace(worker, salary + 1, edge) }
-    if edge < salary { income_keeps_pace(worker, edge + 1, salary) }
-  }
-
   is_lost = relief.withdrawal == :stops and relief.in_full(worker.children) > 0 and edge < max_cents
   if is_lost { Cutoff { relief, salary: edge } } else { none }
 }

@@ -19,12 +19,6 @@ pub fn share(amount: Cents, rate: Rate) -> Cents {
   (amount * rate + full_rate / 2) / full_rate
 }
 
-// When an amount grows, its share never shrinks, and never grows by more than the amount did.
-pub proof fn share_keeps_pace(less: Cents, more: Cents, rate: Rate) {
-  require less <= more
-  claim 0 <= share(more, rate) - share(less, rate) <= more - less
-}
-
 // Returns how far an amount is over a limit, or 0 if it isn't.
 pub fn excess(amount: Cents, limit: Cents) -> Cents { max(amount - limit, 0) }
 

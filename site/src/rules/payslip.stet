@@ -1,6 +1,6 @@
 // Works forward, from a salary to take-home pay.
 import ./bands { Band, charges_only_inside }
-import ./money { Cents, Rate, share, share_keeps_pace }
+import ./money { Cents, Rate, share }
 import ./reliefs { Children, Relief, relief_only_shrinks }
 import ./system { Contribution, System }
 
@@ -73,8 +73,6 @@ pub fn Worker.payslip(self, salary: Cents) -> Payslip {
 pub proof fn income_keeps_pace(worker: Worker, less: Cents, more: Cents) {
   require less <= more
   claim 0 <= worker.income(more) - worker.income(less) <= more - less
-
-  share_keeps_pace(less, more, worker.pension_rate)
 }
 
 // Nobody keeps more than the whole of a raise. Working backward rests on this.

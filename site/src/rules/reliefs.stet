@@ -1,7 +1,7 @@
 // A relief is an allowance or a credit. The two are worked out in the same way, but an allowance
 // comes off taxable income, while a credit is paid in cash.
 import json { Json }
-import ./money { Cents, Rate, dollar, excess, max_cents, percent, share, share_keeps_pace }
+import ./money { Cents, Rate, dollar, excess, max_cents, percent, share }
 
 pub const max_children = 10
 pub const max_relief = max_cents / max_children
@@ -50,6 +50,4 @@ pub proof fn relief_only_shrinks(relief: Relief, children: Children, less: Cents
   spec lost = relief.worth(children, less) - relief.worth(children, more)
   claim lost >= 0
   claim relief.withdrawal == :stops or lost <= more - less
-
-  share_keeps_pace(excess(less, relief.limit), excess(more, relief.limit), relief.fade_rate)
 }

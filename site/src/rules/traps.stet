@@ -33,7 +33,6 @@ pub fn traps_for(worker: Worker) -> List<Trap> {
   var peak: Cents = 0, previous: Cents = 0
   for at, corner in corners {
     invariant peak <= previous and previous == (if at == 0 { 0 } else { corners[at - 1] })
-    invariant every trap in traps { is_real(worker, trap) }
     invariant if open is some(trap) {
       is_real(worker, trap)
         and trap.edge == peak

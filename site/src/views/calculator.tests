@@ -61,3 +61,10 @@ test "passing through the take-home field doesn't make it a target" {
   tab.type("Children", "0")
   expect tab.value("Yearly salary") == "59,000"
 }
+
+test "Escape takes back a target that's being typed" {
+  tab = open_tab("/")
+  tab.type("Take-home pay", "70000")
+  tab.press("escape")
+  expect tab.value("Yearly salary") == "59,000" and tab.value("Take-home pay") == "50,120"
+}

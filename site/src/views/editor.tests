@@ -110,3 +110,23 @@ test "a half-typed entry doesn't land on another rule when a second tab removes 
   first.press_in("Childcare grant amount", "enter")
   expect second.value("Childcare grant amount") == "1,500"
 }
+
+test "a contribution says what it costs at its cap" {
+  expect open_editor().is_visible("It costs $4,800 at most.")
+}
+
+test "rates that add up to over 100% make a trap with no end" {
+  // Above $10,000 she loses 5% to the pension, 95% to tax and 2% to the health fund, until its cap.
+  tab = open_editor()
+  for rule in ["Personal allowance", "Band 4", "Band 3", "Social insurance", "Low-pay credit"] {
+    tab.click("Remove {rule}")
+  }
+
+  tab.type("Children", "0")
+  enter(tab, "Band 2 start", "9500")
+  enter(tab, "Band 2 rate", "100")
+  expect tab.texts(css("#trap-list p")) == [
+    "Anywhere above $10,000",
+    "You're up to $600 worse off, because the rates add up to over 100%.",
+  ]
+}

@@ -75,3 +75,11 @@ test "the arrow keys move the salary, and stop at zero" {
   tab.press_in(slider, "left")
   expect tab.value("Yearly salary") == "0"
 }
+
+test "the axis and the salary's marker are in their places" {
+  tab = open_tab("/")
+  tab.click("Close-up")
+  expect tab.texts(css(".axis span"))[3] == "$60k"
+  expect styles(tab, ".axis span:nth-child(4)", ["left"]) == ["50%"]
+  expect tab.texts(css(".you")) == ["$59,000"] and styles(tab, ".you", ["left"]) == ["46.67%"]
+}

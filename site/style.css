@@ -16,7 +16,7 @@
   --trap: light-dark(#bd2b3d, #ff8591);
 }
 
-body { background: var(--paper) }
+html, body { background: var(--paper) }
 h1, h2 { font-family: var(--font-heading); letter-spacing: -0.01em }
 h2 { font-size: 1.3rem }
 p, h1, h2, h3 { margin: 0 }

@@ -20,7 +20,7 @@ pub fn salary_for(worker: Worker, target: Cents) -> Cents? {
   var salary = 0
   while salary <= max_cents {
     // No salary that has been passed over was an answer.
-    invariant all_fall_short(worker, target, below: salary)
+    invariant salary % dollar == 0 and all_fall_short(worker, target, below: salary)
 
     shortfall = target - worker.take_home(salary)
     if shortfall <= 0 { return salary }

@@ -15,7 +15,7 @@ pub view Toolbar(is_editing: Bool, on.toggle) {
     <menus.Select class="system" aria-label="Tax system">
       view label() {
         <Icon name={icons.landmark}/>
-        {law.country?.title else "Your own rules"}
+        <span class="chosen">{law.country?.title else "Your own rules"}</span>
       }
       for country in Country.all {
         <menus.Option

@@ -10,11 +10,18 @@ pub const max_cents = 2_000_000 * dollar
 pub type Cents = Int where 0 <= it <= max_cents
 pub type Rate = Int where 0 <= it <= full_rate
 
+// This is how claims say "a rate on an amount", so that they don't rest on the code's own rounding.
+pub spec fn rate_on(amount: Int, rate: Int) -> Int {
+  exact = amount * rate
+  exact / 10_000 + (if exact % 10_000 >= 5000 { 1 } else { 0 })
+}
+
 // Returns a share of an amount, to the nearest cent. Half a cent rounds up. Nothing else in the
 // rules rounds.
 pub fn share(amount: Cents, rate: Rate) -> Cents {
   claim -full_rate < 2 * (result * full_rate - amount * rate) <= full_rate
   claim result <= amount
+  claim result == rate_on(amount, rate)
 
   (amount * rate + full_rate / 2) / full_rate
 }

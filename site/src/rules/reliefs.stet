@@ -1,7 +1,7 @@
 // A relief is an allowance or a credit. The two are worked out in the same way, but an allowance
 // comes off taxable income, while a credit is paid in cash.
 import json { Json }
-import ./money { Cents, Rate, dollar, excess, max_cents, percent, share }
+import ./money { Cents, Rate, dollar, excess, max_cents, percent, rate_on, share }
 
 pub const max_children = 10
 pub const max_relief = max_cents / max_children
@@ -26,6 +26,8 @@ pub data Relief {
 pub Relief is Json
 
 pub fn Relief.in_full(self, children: Children) -> Cents {
+  claim result == @amount * (if @is_per_child { children } else { 1 })
+
   if @is_per_child { @amount * children } else { @amount }
 }
 
@@ -34,6 +36,11 @@ pub fn Relief.worth(self, children: Children, income: Cents) -> Cents {
   claim result <= full
   claim if income <= @limit or @withdrawal == :stays { result == full }
   claim if income > @limit and @withdrawal == :stops { result == 0 }
+
+  // One that fades loses its rate on the income that's over its limit, until nothing is left.
+  claim if income > @limit and @withdrawal == :fades {
+    full - result == min(rate_on(income - @limit, @fade_rate), full)
+  }
 
   match @withdrawal {
     :stays => @in_full(children)
@@ -50,4 +57,12 @@ pub proof fn relief_only_shrinks(relief: Relief, children: Children, less: Cents
   spec lost = relief.worth(children, less) - relief.worth(children, more)
   claim lost >= 0
   claim relief.withdrawal == :stops or lost <= more - less
+}
+
+// Wherever a raise starts and ends, a fade takes less than a cent more than its rate on that raise.
+pub proof fn fades_no_faster(relief: Relief, children: Children, less: Cents, more: Cents) {
+  require less <= more and relief.withdrawal == :fades
+
+  spec lost = relief.worth(children, less) - relief.worth(children, more)
+  claim (lost - 1) * 10_000 < (more - less) * relief.fade_rate
 }

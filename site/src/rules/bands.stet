@@ -1,6 +1,6 @@
 // A band charges a rate on one slice of an amount. Income tax is a schedule of bands.
 import json { Json }
-import ./money { Cents, Rate, excess, max_cents, share }
+import ./money { Cents, Rate, excess, max_cents, rate_on, share }
 
 pub const max_bands = 10
 
@@ -21,6 +21,7 @@ pub fn Band.slice(self, amount: Cents) -> Cents {
 pub fn Band.charge(self, amount: Cents) -> Cents {
   // This is the rate times the slice, to within half a cent.
   claim -5000 <= result * 10_000 - @slice(amount) * @rate <= 5000
+  claim result <= rate_on(@to - @from, @rate)
 
   share(@slice(amount), @rate)
 }
@@ -54,6 +55,21 @@ pub proof fn slices_add_up(schedule: Schedule, taxable: Cents) {
   bands = schedule.bands
   prove every n in 1..=bands.size {
     bands[..n].sum(band => band.slice(taxable)) == min(taxable, bands[n - 1].to)
+  }
+}
+
+pub spec fn Schedule.tax(self, taxable: Cents) -> Int { @bands.sum(band => band.charge(taxable)) }
+
+// All the bands together never take more than the rise in taxable income, so crossing into a higher
+// one can't leave anybody with less.
+pub proof fn tax_keeps_pace(schedule: Schedule, less: Cents, more: Cents) {
+  require less <= more
+  claim 0 <= schedule.tax(more) - schedule.tax(less) <= more - less
+
+  slices_add_up(schedule, less)
+  slices_add_up(schedule, more)
+  prove every band in schedule.bands {
+    0 <= band.charge(more) - band.charge(less) <= band.slice(more) - band.slice(less)
   }
 }
 

@@ -1,16 +1,24 @@
 // Works forward, from a salary to take-home pay.
-import ./bands { Band, charges_only_inside }
-import ./money { Cents, Rate, share }
+import ./bands { Band, charges_only_inside, tax_keeps_pace }
+import ./money { Cents, Rate, rate_on, share }
 import ./reliefs { Children, Relief, relief_only_shrinks }
 import ./system { Contribution, System }
 
 // This is all that turns a salary into take-home pay. `pension_rate` is a share of the salary.
 pub data Worker { system: System, pension_rate: Rate = 0, children: Children = 0 }
 
-pub fn Worker.pension(self, salary: Cents) -> Cents { share(salary, @pension_rate) }
+pub fn Worker.pension(self, salary: Cents) -> Cents {
+  claim result == rate_on(salary, @pension_rate)
+
+  share(salary, @pension_rate)
+}
 
 // Income is salary less pension. Allowances, tax and credits all go by it.
-pub fn Worker.income(self, salary: Cents) -> Cents { salary - @pension(salary) }
+pub fn Worker.income(self, salary: Cents) -> Cents {
+  claim result + rate_on(salary, @pension_rate) == salary
+
+  salary - @pension(salary)
+}
 
 pub fn Worker.worth(self, relief: Relief, salary: Cents) -> Cents {
   relief.worth(@children, @income(salary))
@@ -23,6 +31,9 @@ fn Worker.total_relief(self, reliefs: [Relief], income: Cents) -> Int {
 }
 
 pub fn Worker.taxable(self, salary: Cents) -> Cents {
+  spec allowed = @system.allowances.sum(rule => rule.worth(@children, @income(salary)))
+  claim if allowed >= @income(salary) { result == 0 } else { result + allowed == @income(salary) }
+
   income = @income(salary)
   max(income - @total_relief(@system.allowances, income), 0)
 }
@@ -49,8 +60,41 @@ pub type Payslip {
 
 pub spec fn total(lines: [Line]) -> Int { lines.sum(line => line.amount) }
 
+// This is a band's rate on the part of an amount that's inside it.
+spec fn due(band: Band, amount: Cents) -> Int {
+  rate_on(Int(amount).clamp(band.from, band.to) - band.from, band.rate)
+}
+
 pub fn Worker.payslip(self, salary: Cents) -> Payslip {
   claim result.salary == salary and result.take_home == @take_home(salary)
+
+  // The deductions are the pension, then each band's tax, then each contribution, and nothing else.
+  spec first_contribution = 1 + @system.schedule.bands.size
+  claim result.deductions.size == first_contribution + @system.contributions.size
+  claim result.deductions[0] == Line { source: :pension(@pension_rate), amount: @pension(salary) }
+  claim every at, band in @system.schedule.bands {
+    line = result.deductions[1 + at]
+    line.source == :tax(band) and line.amount == due(band, @taxable(salary))
+  }
+
+  claim every at, rule in @system.contributions {
+    line = result.deductions[first_contribution + at]
+    line.source == :contribution(rule) and line.amount == due(rule.band, salary)
+  }
+
+  claim result.credits.size == @system.credits.size
+  claim every at, rule in @system.credits {
+    line = result.credits[at]
+    line.source == :credit(rule) and line.amount == rule.worth(@children, @income(salary))
+  }
+
+  // Nobody pays more in tax than their taxable income, or contributes on salary that's over a cap.
+  claim total(result.deductions[1..first_contribution]) <= @taxable(salary)
+  claim every line in result.deductions {
+    if line.source is :contribution(rule) {
+      line.amount <= rate_on(rule.band.to - rule.band.from, rule.band.rate)
+    }
+  }
 
   (income, taxable) = (@income(salary), @taxable(salary))
   pension: List<Line> = [Line { source: :pension(@pension_rate), amount: @pension(salary) }]
@@ -67,6 +111,7 @@ pub fn Worker.payslip(self, salary: Cents) -> Payslip {
   })
 
   deductions = pension + taxes + contributions
+  proof tax_keeps_pace(@system.schedule, 0, taxable)
   Payslip { salary, deductions, credits, take_home: @take_home(salary) }
 }
 

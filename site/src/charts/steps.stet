@@ -1,5 +1,6 @@
 // The steps of a waterfall, which lead from a salary to its take-home pay.
 import ../rules/payslip { Payslip, Source, total }
+import ../rules/reliefs { Children }
 
 pub data Step { source: Source, from: Int, to: Int }
 
@@ -16,6 +17,16 @@ spec fn are_joined(steps: [Step], salary: Int) -> Bool {
 pub fn steps_of(slip: Payslip) -> List<Step> {
   claim result.size == slip.deductions.size + slip.credits.size
   claim are_joined(result, slip.salary) and level_after(result, slip.salary) == slip.take_home
+
+  // Each line has its own step, which goes down by a deduction's amount, or up by a credit's.
+  claim every at, line in slip.deductions {
+    result[at].source == line.source and result[at].to == result[at].from - line.amount
+  }
+
+  claim every at, line in slip.credits {
+    step = result[slip.deductions.size + at]
+    step.source == line.source and step.to == step.from + line.amount
+  }
 
   var steps = List<Step>(), level: Int = slip.salary
   for at, line in slip.deductions {
@@ -35,4 +46,18 @@ pub fn steps_of(slip: Payslip) -> List<Step> {
   }
 
   steps
+}
+
+// Returns the steps that are drawn. A credit that has been lost is news, but a band that hasn't
+// been reached isn't.
+pub fn steps_to_show(slip: Payslip, children: Children) -> List<Step> {
+  claim every step in result { steps_of(slip).has(step) }
+  claim every step in steps_of(slip) { step.from == step.to or result.has(step) }
+  claim are_joined(result, slip.salary) and level_after(result, slip.salary) == slip.take_home
+
+  steps_of(slip).filter(step => is_worth_showing(step, children))
+}
+
+fn is_worth_showing(step: Step, children: Children) -> Bool {
+  step.change() != 0 or (step.source is :credit(rule) and rule.in_full(children) > 0)
 }

@@ -1,5 +1,5 @@
 import ../charts/scale { Scale }
-import ../charts/steps { Step, steps_of }
+import ../charts/steps { steps_to_show }
 import ../notation { exact_dollars, signed_dollars }
 import ../rules/money { Cents }
 import ../rules/payslip { Source, Worker }
@@ -14,7 +14,7 @@ pub table color_of(source: Source) -> Literal {
 
 pub view Waterfall(worker: Worker, salary: Cents) {
   live slip = worker.payslip(salary)
-  live shown = steps_of(@slip).filter(step => is_worth_showing(step, worker))
+  live shown = steps_to_show(@slip, worker.children)
   live axis = Scale.around(@shown.map(step => step.to) + [salary])
 
   <section class="card" id="waterfall">
@@ -42,11 +42,6 @@ pub view Waterfall(worker: Worker, salary: Cents) {
       </li>
     </ol>
   </section>
-}
-
-// A credit that has been lost is news, but a band that hasn't been reached isn't.
-fn is_worth_showing(step: Step, worker: Worker) -> Bool {
-  step.change() != 0 or (step.source is :credit(rule) and rule.in_full(worker.children) > 0)
 }
 
 view Bar(axis: Scale, from: Int, to: Int, color: Literal) {

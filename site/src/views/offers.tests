@@ -23,6 +23,19 @@ test "the higher offer can take home less, and that depends on the children" {
   expect tab.texts(css("#offers .badge, #offers .loss")) == ["−$2,280.00", "Most in hand"]
 }
 
+test "offers that tie are both the best, and the rest are measured against them" {
+  // With a 5% pension, $60,000 takes home $50,800, and $67,346.95 has just earned that back.
+  tab = open_tab("/")
+  for salary in ["58000", "60000", "61000", "67346.95"] {
+    tab.type("Yearly salary", salary)
+    tab.click(keep)
+  }
+
+  expect tab.texts(css("#offers td b")) == ["$49,440.00", "$50,800.00", "$47,690.00", "$50,800.00"]
+  expect tab.texts(css("#offers .badge, #offers .loss"))
+    == ["−$1,360.00", "Most in hand", "−$3,110.00", "Most in hand"]
+}
+
 test "an offer is kept once, and can be renamed, shown and removed after a reload" {
   tab = with_two_offers()
   expect tab.is_disabled(keep)

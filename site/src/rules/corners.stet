@@ -1,28 +1,126 @@
 // Take-home pay is a straight line, but for rounding, between the salaries at which some rule
 // starts or stops applying. Curves and traps are worked out at these corners and not on a grid,
 // which could step over a narrow one.
-import ./cutoffs { cutoffs_for }
+import ./bands { Band }
+import ./cutoffs { cutoff_of }
 import ./money { Cents, max_cents }
-import ./payslip { Worker }
+import ./payslip { Worker, income_keeps_pace, taxable_only_grows }
+import ./reliefs { Relief }
 import ./search { last_salary_where }
+
+// The next cent of salary takes taxable income into the band.
+pub spec fn enters(worker: Worker, band: Band, salary: Cents) -> Bool {
+  salary < max_cents and worker.taxable(salary) <= band.from < worker.taxable(salary + 1)
+}
+
+// The next cent of salary takes the last of the relief.
+pub spec fn runs_out(worker: Worker, relief: Relief, salary: Cents) -> Bool {
+  salary < max_cents and worker.worth(relief, salary) > 0 and worker.worth(relief, salary + 1) == 0
+}
+
+pub spec fn passes_limit(worker: Worker, relief: Relief, salary: Cents) -> Bool {
+  salary < max_cents and worker.income(salary) <= relief.limit < worker.income(salary + 1)
+}
+
+pub spec fn turns(worker: Worker, relief: Relief, salary: Cents) -> Bool {
+  match relief.withdrawal {
+    :stays => false
+    :fades => passes_limit(worker, relief, salary) or runs_out(worker, relief, salary)
+    :stops =>
+      runs_out(worker, relief, salary) or (salary > 0 and runs_out(worker, relief, salary - 1))
+  }
+}
+
+pub spec fn is_corner(worker: Worker, salary: Cents) -> Bool {
+  rules = worker.system
+  (any rule in rules.contributions { salary == rule.band.from or salary == rule.band.to })
+    or (any band in rules.schedule.bands { enters(worker, band, salary) })
+    or (any relief in rules.allowances { turns(worker, relief, salary) })
+    or (any relief in rules.credits { turns(worker, relief, salary) })
+}
 
 // Returns them in order, from no salary to the largest. A cutoff has one on each side.
 pub fn corners_for(worker: Worker) -> List<Cents> {
   claim every i in 1..result.size { result[i - 1] <= result[i] }
+  claim result.has(0) and result.has(max_cents)
+  claim every salary: Cents {
+    if is_corner(worker, salary) { result.has(salary) }
+  }
 
   rules = worker.system
   var found: List<Cents> = [0, max_cents]
-  for cutoff in cutoffs_for(worker) { found.extend([cutoff.salary, cutoff.salary + 1]) }
-  for rule in rules.contributions { found.extend([rule.band.from, rule.band.to]) }
-  for band in rules.schedule.bands {
-    found.push(last_salary_where(salary => worker.taxable(salary) <= band.from))
-  }
-
-  for relief in rules.allowances + rules.credits {
-    if relief.withdrawal != :fades { continue }
-    found.push(last_salary_where(salary => worker.income(salary) <= relief.limit))
-    found.push(last_salary_where(salary => worker.worth(relief, salary) > 0))
-  }
-
+  found.append(rules.contributions.map(rule => rule.band.from))
+  found.append(rules.contributions.map(rule => rule.band.to))
+  found.append(rules.schedule.bands.map(band => entry_to(worker, band)))
+  found.append(turns_of_all(worker, rules.allowances))
+  found.append(turns_of_all(worker, rules.credits))
   found.sorted()
+}
+
+fn entry_to(worker: Worker, band: Band) -> Cents {
+  claim every salary: Cents {
+    if enters(worker, band, salary) { salary == result }
+  }
+
+  prove every less: Cents {
+    every more: Cents {
+      if less <= more { worker.taxable(less) <= worker.taxable(more) }
+    }
+  } by {
+    taxable_only_grows(worker, less, more)
+  }
+
+  last_salary_where(salary => worker.taxable(salary) <= band.from)
+}
+
+spec fn has_turns(found: [Cents], worker: Worker, reliefs: [Relief]) -> Bool {
+  every relief in reliefs {
+    every salary: Cents {
+      if turns(worker, relief, salary) { found.has(salary) }
+    }
+  }
+}
+
+fn turns_of_all(worker: Worker, reliefs: [Relief]) -> List<Cents> {
+  claim has_turns(result, worker, reliefs)
+
+  var found = List<Cents>()
+  for at, relief in reliefs {
+    invariant has_turns(found, worker, reliefs[..at])
+
+    found.append(turns_of(worker, relief))
+  }
+
+  found
+}
+
+fn turns_of(worker: Worker, relief: Relief) -> List<Cents> {
+  claim every salary: Cents {
+    if turns(worker, relief, salary) { result.has(salary) }
+  }
+
+  match relief.withdrawal {
+    :stays => []
+    :stops => {
+      cutoff = cutoff_of(worker, relief) else return []
+      prove every salary: Cents {
+        if runs_out(worker, relief, salary) { salary == cutoff.salary }
+      }
+
+      [cutoff.salary, cutoff.salary + 1]
+    }
+    :fades => {
+      start = last_salary_where(salary => worker.income(salary) <= relief.limit)
+      end = last_salary_where(salary => worker.worth(relief, salary) > 0)
+      prove every salary: Cents {
+        if passes_limit(worker, relief, salary) { salary == start }
+      }
+
+      prove every salary: Cents {
+        if runs_out(worker, relief, salary) { salary == end }
+      }
+
+      [start, end]
+    }
+  }
 }

@@ -33,7 +33,7 @@ pub fn cutoffs_for(worker: Worker) -> List<Cutoff> {
   reliefs.filter_map(relief => cutoff_of(worker, relief)).sorted_by(cutoff => cutoff.salary)
 }
 
-fn cutoff_of(worker: Worker, relief: Relief) -> Cutoff? {
+pub fn cutoff_of(worker: Worker, relief: Relief) -> Cutoff? {
   claim if result is some(cutoff) { is_cut_off(worker, cutoff.relief, cutoff.salary) }
   claim every salary: Cents {
     if is_cut_off(worker, relief, salary) { result == Cutoff { relief, salary } }

@@ -120,6 +120,19 @@ pub proof fn income_keeps_pace(worker: Worker, less: Cents, more: Cents) {
   claim 0 <= worker.income(more) - worker.income(less) <= more - less
 }
 
+pub proof fn taxable_only_grows(worker: Worker, less: Cents, more: Cents) {
+  require less <= more
+  claim worker.taxable(less) <= worker.taxable(more)
+
+  (low, high) = (worker.income(less), worker.income(more))
+  income_keeps_pace(worker, less, more)
+  prove every relief in worker.system.allowances {
+    relief.worth(worker.children, high) <= relief.worth(worker.children, low)
+  } by {
+    relief_only_shrinks(relief, worker.children, low, high)
+  }
+}
+
 // Nobody keeps more than the whole of a raise. Working backward rests on this.
 pub proof fn keeps_at_most_the_raise(worker: Worker, less: Cents, more: Cents) {
   require less <= more
@@ -128,12 +141,6 @@ pub proof fn keeps_at_most_the_raise(worker: Worker, less: Cents, more: Cents) {
   (rules, children) = (worker.system, worker.children)
   (low, high) = (worker.income(less), worker.income(more))
   income_keeps_pace(worker, less, more)
-  prove every relief in rules.allowances {
-    relief.worth(children, high) <= relief.worth(children, low)
-  } by {
-    relief_only_shrinks(relief, children, low, high)
-  }
-
   prove every relief in rules.credits {
     relief.worth(children, high) <= relief.worth(children, low)
   } by {
@@ -144,7 +151,7 @@ pub proof fn keeps_at_most_the_raise(worker: Worker, less: Cents, more: Cents) {
     charges_only_inside(rule.band, less, more)
   }
 
-  prove worker.taxable(less) <= worker.taxable(more)
+  taxable_only_grows(worker, less, more)
   prove every band in rules.schedule.bands {
     band.charge(worker.taxable(less)) <= band.charge(worker.taxable(more))
   } by {

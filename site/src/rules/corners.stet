@@ -39,6 +39,10 @@ pub spec fn is_corner(worker: Worker, salary: Cents) -> Bool {
     or (any relief in rules.credits { turns(worker, relief, salary) })
 }
 
+pub spec fn has_no_corner_between(worker: Worker, from: Cents, to: Cents) -> Bool {
+  every salary in from + 1..to { not is_corner(worker, salary) }
+}
+
 // Returns them in order, from no salary to the largest. A cutoff has one on each side.
 pub fn corners_for(worker: Worker) -> List<Cents> {
   claim every i in 1..result.size { result[i - 1] <= result[i] }

@@ -1,0 +1,291 @@
+// Takes the parts of take-home pay one at a time, and shows how far rounding can bend each.
+part of wobble
+
+proof fn is_made_of_its_parts(worker: Worker, salary: Cents) {
+  claim worker.take_home(salary)
+    == worker.income(salary)
+      - taxed(worker, salary)
+      - contributed(worker, salary)
+      + relieved(worker, worker.system.credits, salary)
+}
+
+proof fn income_is_straight(worker: Worker, span: Span) {
+  claim span.is_straight(salary => worker.income(salary), 1)
+
+  Span { from, at, to } = span
+  pensions = (worker.pension(from), worker.pension(at), worker.pension(to))
+  shares_stay_straight(span, (from, at, to), pensions, worker.pension_rate, 0)
+}
+
+spec fn contributed(worker: Worker, salary: Cents) -> Int {
+  worker.system.contributions.sum(rule => rule.band.charge(salary))
+}
+
+proof fn contributions_are_straight(worker: Worker, span: Span) {
+  require has_no_corner_between(worker, span.from, span.to)
+  claim span.is_straight(salary => contributed(worker, salary), worker.system.contributions.size)
+
+  Span { from, at, to } = span
+  prove every rule in worker.system.contributions {
+    span.lines_up((rule.band.charge(from), rule.band.charge(at), rule.band.charge(to)), 1)
+  } by {
+    prove is_corner(worker, rule.band.from) and is_corner(worker, rule.band.to)
+    charge_is_straight(rule.band, span)
+  }
+
+  sums_stay_straight(
+    span,
+    worker.system.contributions,
+    rule => rule.band.charge(from),
+    rule => rule.band.charge(at),
+    rule => rule.band.charge(to),
+    1,
+  )
+}
+
+proof fn charge_is_straight(band: Band, span: Span) {
+  require not span.from < band.from < span.to and not span.from < band.to < span.to
+  claim span.is_straight(salary => band.charge(salary), 1)
+
+  Span { from, at, to } = span
+  slices = (band.slice(from), band.slice(at), band.slice(to))
+  charges = (band.charge(from), band.charge(at), band.charge(to))
+  shares_stay_straight(span, slices, charges, band.rate, 0)
+}
+
+spec fn relieved(worker: Worker, reliefs: [Relief], salary: Cents) -> Int {
+  income = worker.income(salary)
+  reliefs.sum(relief => relief.worth(worker.children, income))
+}
+
+proof fn reliefs_are_straight(worker: Worker, reliefs: [Relief], span: Span) {
+  require every relief in reliefs {
+    every salary in span.from + 1..span.to { not turns(worker, relief, salary) }
+  }
+
+  claim span.is_straight(salary => relieved(worker, reliefs, salary), 2 * reliefs.size)
+
+  (low, middle, high) = (worker.income(span.from), worker.income(span.at), worker.income(span.to))
+  children = worker.children
+  prove every relief in reliefs {
+    span.lines_up(
+      (relief.worth(children, low), relief.worth(children, middle), relief.worth(children, high)),
+      2,
+    )
+  } by {
+    relief_is_straight(worker, relief, span)
+  }
+
+  sums_stay_straight(
+    span,
+    reliefs,
+    relief => relief.worth(children, low),
+    relief => relief.worth(children, middle),
+    relief => relief.worth(children, high),
+    2,
+  )
+}
+
+proof fn relief_is_straight(worker: Worker, relief: Relief, span: Span) {
+  require every salary in span.from + 1..span.to { not turns(worker, relief, salary) }
+  claim span.is_straight(salary => worker.worth(relief, salary), 2)
+
+  Span { from, at, to } = span
+  (low, middle, high) = (worker.income(from), worker.income(at), worker.income(to))
+  (first, second, last) =
+    (worker.worth(relief, from), worker.worth(relief, at), worker.worth(relief, to))
+  income_keeps_pace(worker, from, at)
+  income_keeps_pace(worker, at, to)
+  relief_only_shrinks(relief, worker.children, low, middle)
+  relief_only_shrinks(relief, worker.children, middle, high)
+  if first - last > 1 {
+    is_fading_throughout(worker, relief, from, to)
+    income_is_straight(worker, span)
+    full = relief.in_full(worker.children)
+    overs = (low - relief.limit, middle - relief.limit, high - relief.limit)
+    shares_stay_straight(
+      span,
+      overs,
+      (full - first, full - second, full - last),
+      relief.fade_rate,
+      1,
+    )
+  }
+}
+
+// With no corner on the way, only a fade that's under way at both ends can take more than a cent.
+proof fn is_fading_throughout(worker: Worker, relief: Relief, from: Cents, to: Cents) {
+  require from + 1 < to and worker.worth(relief, from) - worker.worth(relief, to) > 1
+  require every salary in from + 1..to { not turns(worker, relief, salary) }
+  claim relief.withdrawal == :fades
+  claim worker.income(from) >= relief.limit and worker.worth(relief, to) > 0
+
+  prove relief.withdrawal != :stays
+  prove not turns(worker, relief, from + 1)
+
+  income_keeps_pace(worker, from, from + 1)
+  income_keeps_pace(worker, from, to)
+  relief_only_shrinks(relief, worker.children, worker.income(from), worker.income(from + 1))
+  prove worker.worth(relief, from + 1) > 0
+  prove every salary in from + 1..to { worker.worth(relief, salary + 1) > 0 } by {
+    prove not turns(worker, relief, salary)
+  }
+
+  prove worker.worth(relief, to) > 0
+  prove relief.withdrawal == :fades
+  if worker.income(from) < relief.limit {
+    prove every salary in from + 1..to { worker.income(salary + 1) <= relief.limit } by {
+      prove not turns(worker, relief, salary)
+    }
+
+    prove worker.income(to) <= relief.limit
+  }
+}
+
+// This is taxable income, but that it goes below zero if some allowance is unused.
+spec fn uncovered(worker: Worker, salary: Cents) -> Int {
+  worker.income(salary) - relieved(worker, worker.system.allowances, salary)
+}
+
+proof fn uncovered_is_straight(worker: Worker, span: Span) {
+  require has_no_corner_between(worker, span.from, span.to)
+  claim span.is_straight(salary => uncovered(worker, salary), 1 + 2 * worker.system.allowances.size)
+
+  income_is_straight(worker, span)
+  reliefs_are_straight(worker, worker.system.allowances, span)
+}
+
+spec fn taxed(worker: Worker, salary: Cents) -> Int {
+  worker.system.schedule.tax(worker.taxable(salary))
+}
+
+proof fn tax_is_straight(worker: Worker, span: Span) {
+  require has_no_corner_between(worker, span.from, span.to)
+  claim span.is_straight(salary => taxed(worker, salary), 2 + 3 * worker.system.allowances.size)
+
+  Span { from, at, to } = span
+  (schedule, count) = (worker.system.schedule, worker.system.allowances.size)
+  taxable_only_grows(worker, from, from + 1)
+  taxable_only_grows(worker, from + 1, at)
+  taxable_only_grows(worker, at, to)
+  top = worker.taxable(to)
+  if top > 0 { some_band_has(schedule, top) }
+  if schedule.bands.first_where(band => band.from < top <= band.to) is some(band) {
+    stays_in_band(worker, band, from + 1, to)
+    grows_slowly(worker, from)
+    uncovered_is_straight(worker, span)
+    prove worker.taxable(at) == uncovered(worker, at) and top == uncovered(worker, to)
+    band_tax_is_straight(
+      schedule,
+      band,
+      span,
+      uncovered(worker, from),
+      worker.taxable(at),
+      top,
+      1 + 2 * count,
+      count,
+    )
+  }
+}
+
+proof fn some_band_has(schedule: Schedule, taxable: Cents) {
+  require taxable > 0
+  claim any band in schedule.bands { band.from < taxable <= band.to }
+
+  if schedule.bands.find_where(band => taxable <= band.to) is some(at) {
+    prove schedule.bands[at].from < taxable
+  }
+}
+
+proof fn stays_in_band(worker: Worker, band: Band, from: Cents, to: Cents) {
+  require from <= to and band.from < worker.taxable(to)
+  require every salary in from..to { not enters(worker, band, salary) }
+  claim band.from < worker.taxable(from)
+  decreases to - from
+
+  if from < to {
+    stays_in_band(worker, band, from + 1, to)
+    prove not enters(worker, band, from)
+  }
+}
+
+// A cent of salary uncovers itself, and at most a cent more for each allowance that's fading.
+proof fn grows_slowly(worker: Worker, salary: Cents) {
+  require salary < max_cents and not is_corner(worker, salary + 1)
+  claim uncovered(worker, salary + 1) - uncovered(worker, salary)
+    <= 1 + worker.system.allowances.size
+
+  (low, high) = (worker.income(salary), worker.income(salary + 1))
+  income_keeps_pace(worker, salary, salary + 1)
+  prove every relief in worker.system.allowances {
+    relief.worth(worker.children, low) <= relief.worth(worker.children, high) + 1
+  } by {
+    prove not turns(worker, relief, salary + 1)
+    relief_only_shrinks(relief, worker.children, low, high)
+  }
+}
+
+// Taxable income may start as much as `short` below the band, since one cent of salary can carry it
+// several cents past the band's start.
+proof fn band_tax_is_straight(
+  schedule: Schedule,
+  band: Band,
+  span: Span,
+  first: Int,
+  middle: Cents,
+  last: Cents,
+  slack: Int,
+  short: Int,
+) {
+  require schedule.bands.has(band) and slack >= 0 and short >= 0
+  require band.from - short <= first <= middle and band.from <= middle <= last <= band.to
+  require span.lines_up((first, middle, last), slack)
+  claim span.lines_up(
+    (schedule.tax(max(first, 0)), schedule.tax(middle), schedule.tax(last)),
+    slack + 1 + short,
+  )
+
+  base = schedule.tax(band.from)
+  taxes_at_its_rate(schedule, band, middle)
+  taxes_at_its_rate(schedule, band, last)
+  slices = (first - band.from, middle - band.from, last - band.from)
+  if first >= band.from {
+    taxes_at_its_rate(schedule, band, first)
+    shares_stay_straight(
+      span,
+      slices,
+      (band.charge(first), band.charge(middle), band.charge(last)),
+      band.rate,
+      slack,
+    )
+  } else {
+    as_if = -rate_on(band.from - first, band.rate)
+    tax_keeps_pace(schedule, max(first, 0), band.from)
+    prove -short <= as_if <= 0
+    shares_stay_straight(
+      span,
+      slices,
+      (as_if, band.charge(middle), band.charge(last)),
+      band.rate,
+      slack,
+    )
+  }
+}
+
+proof fn taxes_at_its_rate(schedule: Schedule, band: Band, taxable: Cents) {
+  require schedule.bands.has(band) and band.from <= taxable <= band.to
+  claim schedule.tax(taxable) == schedule.tax(band.from) + band.charge(taxable)
+
+  bands = schedule.bands
+  if bands.find(band) is some(at) {
+    prove every later in 0..bands.size {
+      every earlier in 0..later { bands[earlier].to <= bands[later].from }
+    }
+
+    prove every other in 0..bands.size {
+      other == at or bands[other].charge(taxable) == bands[other].charge(band.from)
+    }
+
+    sum_differs_at(bands, at, it => it.charge(taxable), it => it.charge(band.from))
+  }
+}

@@ -1,8 +1,11 @@
 // A trap is a stretch of salaries that take home less than some lower salary does.
-import ./corners { corners_for }
+import ./corners { corners_for, has_no_corner_between, is_corner }
 import ./money { Cents, dollar, max_cents }
-import ./payslip { Worker }
+import ./payslip { Worker, keeps_at_most_the_raise }
 import ./search { last_salary_where }
+import ./wobble { hides_nothing_between, wobble_of }
+
+part proofs/traps
 
 // Each line of a payslip is rounded, so take-home pay wobbles by a few cents. That isn't a trap.
 const least_loss = dollar
@@ -19,14 +22,67 @@ spec fn is_real(worker: Worker, trap: Trap) -> Bool {
     and trap.loss == best - worker.take_home(trap.bottom)
     and trap.loss >= 100
     and (if trap.recovery is some(salary) {
-      salary > trap.bottom and worker.take_home(salary) >= best
+      salary > trap.bottom
+        and worker.take_home(salary) == best
+        and worker.take_home(salary - 1) < best
     } else {
       true
     })
 }
 
+// No salary up to `to` takes home more than `best`, but for the wobble.
+spec fn none_beats(worker: Worker, best: Int, to: Int) -> Bool {
+  every salary: Cents {
+    if salary <= to { worker.take_home(salary) <= best + wobble_of(worker.system) }
+  }
+}
+
+// No salary from `edge` to `to` is more than `loss` behind the edge, but for the wobble.
+spec fn none_loses_more(worker: Worker, loss: Int, edge: Cents, to: Int) -> Bool {
+  every salary: Cents {
+    if edge <= salary <= to {
+      worker.take_home(edge) - worker.take_home(salary) <= loss + wobble_of(worker.system)
+    }
+  }
+}
+
+// The edge is the best salary until the recovery, or of all if there's none, and the loss is the
+// deepest on the way.
+spec fn is_measured(worker: Worker, trap: Trap) -> Bool {
+  end = trap.recovery else max_cents
+  none_beats(worker, worker.take_home(trap.edge), end)
+    and none_loses_more(worker, trap.loss, trap.edge, end)
+}
+
+// Some lower salary takes home a dollar more, even with the wobble at both of them set aside.
+spec fn is_well_behind(worker: Worker, salary: Cents) -> Bool {
+  any lower: Cents {
+    lower < salary
+      and worker.take_home(lower) - worker.take_home(salary) >= 100 + 2 * wobble_of(worker.system)
+  }
+}
+
+spec fn misses_none(worker: Worker, traps: [Trap], to: Cents) -> Bool {
+  every salary: Cents {
+    if salary <= to and is_well_behind(worker, salary) {
+      any trap in traps { trap.has(salary) }
+    }
+  }
+}
+
+spec fn ends_by(trap: Trap, salary: Cents) -> Bool { trap.recovery is some(end) and end <= salary }
+
+spec fn are_apart(traps: [Trap]) -> Bool {
+  every later in 0..traps.size {
+    every earlier in 0..later { ends_by(traps[earlier], traps[later].edge) }
+  }
+}
+
 pub fn traps_for(worker: Worker) -> List<Trap> {
   claim every trap in result { is_real(worker, trap) }
+  claim every trap in result { is_measured(worker, trap) }
+  claim misses_none(worker, result, to: max_cents)
+  claim are_apart(result)
 
   corners = corners_for(worker)
   var traps = List<Trap>(), open: Trap? = none
@@ -37,16 +93,28 @@ pub fn traps_for(worker: Worker) -> List<Trap> {
       is_real(worker, trap)
         and trap.edge == peak
         and trap.bottom <= previous
+        and trap.recovery is none
         and worker.take_home(previous) < worker.take_home(peak)
     }
 
+    invariant 0 <= worker.take_home(peak) - worker.take_home(previous) <= depth_of(open)
+    invariant none_beats(worker, worker.take_home(peak), previous)
+    invariant none_loses_more(worker, depth_of(open), peak, previous)
+    invariant every trap in traps { is_real(worker, trap) }
+    invariant every trap in traps { is_measured(worker, trap) }
+    invariant every trap in traps { ends_by(trap, peak) }
+    invariant misses_none(worker, traps, to: peak)
+    invariant are_apart(traps)
+
+    proof are_neighbors(worker, corners, at)
+    proof hides_nothing_between(worker, previous, corner)
     best = worker.take_home(peak)
     loss = best - worker.take_home(corner)
     if loss <= 0 {
       if open.take() is some(trap) {
-        last_behind =
-          last_salary_where(salary => worker.take_home(salary) < best, from: previous, to: corner)
-        traps.push(Trap { ..trap, recovery: last_behind + 1 })
+        traps.push(closed(worker, trap, previous, corner))
+      } else {
+        proof is_no_trap(worker, peak, previous, corner)
       }
 
       peak = corner
@@ -57,6 +125,35 @@ pub fn traps_for(worker: Worker) -> List<Trap> {
     previous = corner
   }
 
-  if open is some(trap) { traps.push(trap) }
+  prove previous == max_cents
+  if open is some(trap) {
+    traps.push(trap)
+  } else {
+    proof is_no_trap(worker, peak, previous, previous)
+  }
+
   traps
+}
+
+// Gives a trap its recovery, which lies between two corners.
+fn closed(worker: Worker, trap: Trap, from: Cents, to: Cents) -> Trap {
+  proved require is_real(worker, trap) and trap.bottom <= from <= to
+  proved require has_no_corner_between(worker, from, to)
+  proved require worker.take_home(from) < worker.take_home(trap.edge) <= worker.take_home(to)
+  proved require worker.take_home(trap.edge) - worker.take_home(from) <= trap.loss
+  proved require none_beats(worker, worker.take_home(trap.edge), from)
+  proved require none_loses_more(worker, trap.loss, trap.edge, from)
+  claim result.edge == trap.edge and ends_by(result, to)
+  claim is_real(worker, result) and is_measured(worker, result)
+  claim every salary: Cents {
+    if trap.edge < salary <= to and is_well_behind(worker, salary) { result.has(salary) }
+  }
+
+  best = worker.take_home(trap.edge)
+  recovery = last_salary_where(salary => worker.take_home(salary) < best, from, to) + 1
+  proof keeps_at_most_the_raise(worker, recovery - 1, recovery)
+  prove worker.take_home(recovery) == best
+  proof hides_nothing_between(worker, from, recovery)
+  proof is_no_trap(worker, recovery, recovery, to)
+  Trap { ..trap, recovery }
 }

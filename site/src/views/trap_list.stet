@@ -1,6 +1,7 @@
 // The traps and cutoffs in words.
 import ../notation { dollars }
 import ../rules/money { Cents }
+import ../rules/wobble { wobble_of }
 import ../state/pay
 import ../wording { cause_of }
 
@@ -35,6 +36,9 @@ view Traps() {
       </li>
     }
   </ul>
+  <p class="note">
+    "Rounding each line to the cent adds at most {dollars(wobble_of(pay.worker.system))} to a loss."
+  </p>
 }
 
 view Cutoffs() {

@@ -1,4 +1,6 @@
+import json
 import test_tabs { css, open_tab }
+import ../rules/countries { Country }
 
 with test_tabs
 
@@ -20,4 +22,32 @@ test "a trap's two ends take home the same" {
   tab = open_tab("/")
   tab.click(css("#trap-list li:first-child button:{each("first", "last")}-of-type"))
   expect tab.value("Take-home pay") == "50,800"
+}
+
+test "a salary can lose a cent more than its trap names, and the list allows for that" {
+  tab = open_tab("/")
+  tab.store(:local, "rules", json.encode(Country.slopia.system()))
+  tab.type("Pension", "0")
+  tab.type("Yearly salary", "41999.99")
+  expect tab.texts(css("#standing"))
+    == ["You're in a trap. A salary of $26,000 takes home $4,000.01 more than yours."]
+  expect tab.texts(css("#traps .note")) == [
+    "You're up to $4,000 worse off, because Housing credit fades and Child credit fades.",
+    "Rounding each line to the cent adds at most $0.14 to a loss.",
+  ]
+}
+
+test "a trap is given both ends, unless it has no way out" {
+  tab = open_tab("/")
+  spans = css("#trap-list p:first-child")
+  expect tab.texts(spans) == ["Between $60,000 and $67,346.95", "Between $90,000 and $95,263.16"]
+
+  // Both credits go, which is $6,600, and social insurance takes $800 more on the way to its cap.
+  // Then the $12,000 allowance fades, and all of that is taxed away.
+  var rules = Country.cliffland.system()
+  rules.schedule.set_rate(2, 10_000)
+  rules.schedule.set_rate(3, 10_000)
+  tab.store(:local, "rules", json.encode(rules))
+  expect tab.texts(spans) == ["Anywhere above $60,000"]
+  expect tab.has_text(css("#trap-list .note"), "You're up to $19,400 worse off")
 }

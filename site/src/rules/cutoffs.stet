@@ -28,6 +28,9 @@ pub fn cutoffs_for(worker: Worker) -> List<Cutoff> {
   claim are_all_marked(worker, worker.system.credits, result)
   claim are_all_marked(worker, worker.system.allowances, result)
   claim every cutoff in result { is_cut_off(worker, cutoff.relief, cutoff.salary) }
+  claim every cutoff in result {
+    worker.system.credits.has(cutoff.relief) or worker.system.allowances.has(cutoff.relief)
+  }
 
   reliefs = worker.system.credits + worker.system.allowances
   reliefs.filter_map(relief => cutoff_of(worker, relief)).sorted_by(cutoff => cutoff.salary)

@@ -1,6 +1,6 @@
 // What a raise does to take-home pay.
 import ./money { Cents, dollar, full_rate, max_cents }
-import ./payslip { Source, Worker, keeps_at_most_the_raise }
+import ./payslip { Source, Worker, keeps_at_most_the_raise, total }
 
 // Rounding to the cent would blur the share that's kept of a smaller raise.
 pub const least_raise = 100 * dollar
@@ -11,6 +11,10 @@ pub type Raise = Int where least_raise <= it <= most_raise
 // Returns none if the raise would go past the largest salary.
 pub fn kept_of(worker: Worker, salary: Cents, raise: Raise) -> Int? {
   claim if result is some(kept) { kept <= raise }
+  claim (result is none) == (salary + raise > max_cents)
+  claim if result is some(kept) {
+    worker.take_home(salary) + kept == worker.take_home(salary + raise)
+  }
 
   raised = try Cents.of(salary + raise)
   proof keeps_at_most_the_raise(worker, salary, raised)
@@ -20,15 +24,24 @@ pub fn kept_of(worker: Worker, salary: Cents, raise: Raise) -> Int? {
 // `change` is what one line of the payslip does to take-home pay.
 pub data Effect { source: Source, change: Int }
 
+spec fn net(effects: [Effect]) -> Int { effects.sum(effect => effect.change) }
+
 // Returns the lines that differ between the payslips for two salaries.
 pub fn effects_of(worker: Worker, salary: Cents, raised: Cents) -> List<Effect> {
+  claim worker.take_home(salary) + (raised - salary) + net(result) == worker.take_home(raised)
+
   (before, after) = (worker.payslip(salary), worker.payslip(raised))
   var effects = List<Effect>()
   for at, line in after.deductions {
+    invariant net(effects) == total(before.deductions[..at]) - total(after.deductions[..at])
+
     effects.push(Effect { source: line.source, change: before.deductions[at].amount - line.amount })
   }
 
+  spec deducted = net(effects)
   for at, line in after.credits {
+    invariant net(effects) == deducted + total(after.credits[..at]) - total(before.credits[..at])
+
     effects.push(Effect { source: line.source, change: line.amount - before.credits[at].amount })
   }
 

@@ -15,6 +15,7 @@ spec fn are_joined(steps: [Step], salary: Int) -> Bool {
 }
 
 pub fn steps_of(slip: Payslip) -> List<Step> {
+  claim never panics
   claim result.size == slip.deductions.size + slip.credits.size
   claim are_joined(result, slip.salary) and level_after(result, slip.salary) == slip.take_home
 

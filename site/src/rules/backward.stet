@@ -14,6 +14,8 @@ spec fn all_fall_short(worker: Worker, target: Int, below: Int) -> Bool {
 // cliff. This one adds the shortfall to the salary until there's none left. Nobody keeps more than
 // the whole of a raise, so it can never step over an answer.
 pub fn salary_for(worker: Worker, target: Cents) -> Cents? {
+  claim never panics
+  claim terminates
   claim if result is some(found) { worker.take_home(found) >= target and found % dollar == 0 }
   claim all_fall_short(worker, target, below: result else max_cents + 1)
 

@@ -25,6 +25,7 @@ spec fn are_all_marked(worker: Worker, reliefs: [Relief], marks: [Cutoff]) -> Bo
 
 // Returns every cutoff that this worker could meet, and no others, from the lowest salary up.
 pub fn cutoffs_for(worker: Worker) -> List<Cutoff> {
+  claim never panics
   claim are_all_marked(worker, worker.system.credits, result)
   claim are_all_marked(worker, worker.system.allowances, result)
   claim every cutoff in result { is_cut_off(worker, cutoff.relief, cutoff.salary) }

@@ -9,6 +9,7 @@ pub data Escape { pension_rate: Rate, gain: Int }
 
 // Tries the rates that bring income down to each corner below it, and returns the best of them.
 pub fn pension_escape(worker: Worker, salary: Cents) -> Escape? {
+  claim never panics
   claim if result is some(found) {
     saver = Worker { ..worker, pension_rate: found.pension_rate }
     found.pension_rate > worker.pension_rate

@@ -1,8 +1,10 @@
 // Works forward, from a salary to take-home pay.
-import ./bands { Band, charges_only_inside, tax_keeps_pace }
-import ./money { Cents, Rate, rate_on, share }
+import ./bands { Band, charges_only_inside, max_bands, tax_keeps_pace }
+import ./money { Cents, Rate, max_cents, rate_on, share }
 import ./reliefs { Children, Relief, relief_only_shrinks }
-import ./system { Contribution, System }
+import ./system { Contribution, System, max_rules }
+
+const max_lines = 1 + max_bands + 2 * max_rules
 
 // This is all that turns a salary into take-home pay. `pension_rate` is a share of the salary.
 pub data Worker { system: System, pension_rate: Rate = 0, children: Children = 0 }
@@ -40,6 +42,9 @@ pub fn Worker.taxable(self, salary: Cents) -> Cents {
 
 // This is the payslip's last line alone, for searches and curves that need a great many of them.
 pub fn Worker.take_home(self, salary: Cents) -> Int {
+  // This loose limit only serves to show that callers' sums can't overflow.
+  claim -max_lines * max_cents <= result <= max_lines * max_cents
+
   (income, taxable) = (@income(salary), @taxable(salary))
   tax = @system.schedule.bands.sum(band => band.charge(taxable))
   contributions = @system.contributions.sum(contribution => contribution.band.charge(salary))
@@ -57,6 +62,7 @@ pub type Payslip {
   pub readonly take_home: Int,
 }
   claim @take_home == @salary - total(@deductions) + total(@credits)
+  claim @deductions.size + @credits.size <= max_lines
 
 pub spec fn total(lines: [Line]) -> Int { lines.sum(line => line.amount) }
 
@@ -66,6 +72,7 @@ spec fn due(band: Band, amount: Cents) -> Int {
 }
 
 pub fn Worker.payslip(self, salary: Cents) -> Payslip {
+  claim never panics
   claim result.salary == salary and result.take_home == @take_home(salary)
 
   // The deductions are the pension, then each band's tax, then each contribution, and nothing else.

@@ -10,6 +10,7 @@ pub type Raise = Int where least_raise <= it <= most_raise
 
 // Returns none if the raise would go past the largest salary.
 pub fn kept_of(worker: Worker, salary: Cents, raise: Raise) -> Int? {
+  claim never panics
   claim if result is some(kept) { kept <= raise }
   claim (result is none) == (salary + raise > max_cents)
   claim if result is some(kept) {
@@ -28,6 +29,7 @@ spec fn net(effects: [Effect]) -> Int { effects.sum(effect => effect.change) }
 
 // Returns the lines that differ between the payslips for two salaries.
 pub fn effects_of(worker: Worker, salary: Cents, raised: Cents) -> List<Effect> {
+  claim never panics
   claim worker.take_home(salary) + (raised - salary) + net(result) == worker.take_home(raised)
 
   (before, after) = (worker.payslip(salary), worker.payslip(raised))

@@ -60,6 +60,7 @@ pub Outcome is fields.Fields
 
 // Each offer has its own pension, but they share the worker's tax system and children.
 pub fn Shortlist.outcomes(self, worker: Worker) -> List<Outcome> {
+  claim never panics
   claim result.size == @offers.size
   claim every at, offer in @offers {
     hired = Worker {

@@ -79,6 +79,7 @@ spec fn are_apart(traps: [Trap]) -> Bool {
 }
 
 pub fn traps_for(worker: Worker) -> List<Trap> {
+  claim never panics
   claim every trap in result { is_real(worker, trap) }
   claim every trap in result { is_measured(worker, trap) }
   claim misses_none(worker, result, to: max_cents)

@@ -1,8 +1,28 @@
 import json
-import test_tabs { css, open_tab }
-import ./rules/samples { Toy }
+import test_tabs { BrowserTab, css, open_tab }
+import ./rules/payslip { Worker }
+import ./rules/samples { Toy, full_size_worker }
 
 with test_tabs
+
+fn open_as(worker: Worker, salary: Cents) -> BrowserTab {
+  entries = pay.Entries {
+    given: :salary(salary),
+    pension_rate: worker.pension_rate,
+    children: worker.children,
+  }
+
+  tab = open_tab("/")
+  tab.store(:local, "rules", json.encode(worker.system))
+  tab.store(:local, "entries", json.encode(entries))
+  tab
+}
+
+// Reads an amount that's shown with its cents, such as "−$1,000.50".
+fn cents_in(shown: Str) -> Int {
+  digits = shown.replace("−", "-").replace("$", "").replace(",", "").replace(".", "")
+  digits.to_int() else panic("that isn't an amount")
+}
 
 test "the page fits a phone, with the largest salary and the rules open" {
   tab = open_tab("/")
@@ -17,19 +37,32 @@ test "the page fits a phone, with the largest salary and the rules open" {
 test "every part is drawn, whatever the rules and the salary" (toy: Toy, salary: Cents) {
   set_time_limit(5m)
   worker = toy.worker()
-  entries = pay.Entries {
-    given: :salary(salary),
-    pension_rate: worker.pension_rate,
-    children: worker.children,
-  }
-
-  tab = open_tab("/")
-  tab.store(:local, "rules", json.encode(worker.system))
-  tab.store(:local, "entries", json.encode(entries))
+  tab = open_as(worker, salary)
   tab.click("Close-up")
   expect tab.count(css("main h2")) == 6 and tab.count(css(".plot")) == 2
   expect tab.texts(css("#waterfall .amount")).last()
     == notation.exact_dollars(worker.take_home(salary))
+}
+
+test "under full-size rules, the waterfall's figures add up as they're shown" {
+  seed = each(0..12)
+  (worker, salary) = (full_size_worker(u32(seed)), seed * seed * 15_432_17)
+  figures = open_as(worker, salary).texts(css("#waterfall .amount")).map(text => cents_in(text))
+  expect figures.first() == salary and figures.last() == worker.take_home(salary)
+  expect figures.last() == figures[..figures.size - 1].sum()
+}
+
+test "under full-size rules, all that stops is listed and flagged, however far off it is" {
+  worker = full_size_worker(u32(each(0..12)))
+  lost = (worker.system.credits + worker.system.allowances)
+    .filter(
+      rule => rule.withdrawal == :stops and worker.worth(rule, 0) > worker.worth(rule, max_cents)
+    )
+    .sorted_by(rule => rule.limit)
+  tab = open_as(worker, 0)
+  expect tab.texts(css("#take-home-plot .cutoff")) == lost.map(rule => "{rule.name} stops")
+  expect tab.count(css("#kept-plot .cutoff")) == lost.size
+  expect tab.count(css("#cutoff-list li")) == lost.size
 }
 
 test "random use never breaks the page" {

@@ -159,9 +159,10 @@ pub proof fn keeps_at_most_the_raise(worker: Worker, less: Cents, more: Cents) {
   }
 
   taxable_only_grows(worker, less, more)
-  prove every band in rules.schedule.bands {
-    band.charge(worker.taxable(less)) <= band.charge(worker.taxable(more))
-  } by {
-    charges_only_inside(band, worker.taxable(less), worker.taxable(more))
-  }
+  tax_keeps_pace(rules.schedule, worker.taxable(less), worker.taxable(more))
+
+  // So the credits only shrink, and the contributions only grow.
+  prove worker.total_relief(rules.credits, high) <= worker.total_relief(rules.credits, low)
+    and rules.contributions.sum(rule => rule.band.charge(less))
+      <= rules.contributions.sum(rule => rule.band.charge(more))
 }

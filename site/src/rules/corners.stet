@@ -4,7 +4,7 @@
 import ./bands { Band }
 import ./cutoffs { cutoff_of }
 import ./money { Cents, max_cents }
-import ./payslip { Worker, income_keeps_pace, taxable_only_grows }
+import ./payslip { Worker, taxable_only_grows }
 import ./reliefs { Relief }
 import ./search { last_salary_where }
 
@@ -66,6 +66,7 @@ fn entry_to(worker: Worker, band: Band) -> Cents {
     if enters(worker, band, salary) { salary == result }
   }
 
+  // Taxable income never falls as salary rises, so it enters a band at most once.
   prove every less: Cents {
     every more: Cents {
       if less <= more { worker.taxable(less) <= worker.taxable(more) }
@@ -89,11 +90,7 @@ fn turns_of_all(worker: Worker, reliefs: [Relief]) -> List<Cents> {
   claim has_turns(result, worker, reliefs)
 
   var found = List<Cents>()
-  for at, relief in reliefs {
-    invariant has_turns(found, worker, reliefs[..at])
-
-    found.append(turns_of(worker, relief))
-  }
+  for relief in reliefs { found.append(turns_of(worker, relief)) }
 
   found
 }

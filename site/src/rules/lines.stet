@@ -39,10 +39,6 @@ pub proof fn shares_stay_straight(
   off = after * (amounts.1 - amounts.0) - before * (amounts.2 - amounts.1)
   room = slack * (before + after)
   prove -10_000 * room <= rate * off <= 10_000 * room
-  first = (shares.1 - shares.0) * 10_000 - (amounts.1 - amounts.0) * rate
-  last = (shares.2 - shares.1) * 10_000 - (amounts.2 - amounts.1) * rate
-  prove -10_000 * after <= after * first <= 10_000 * after
-  prove -10_000 * before <= before * last <= 10_000 * before
 }
 
 // A total bends by no more than all of its parts do.
@@ -63,9 +59,4 @@ pub proof fn sums_stay_straight<T: Exact>(
   if parts.size > 0 {
     sums_stay_straight(span, parts[..parts.size - 1], first, middle, last, slack)
   }
-}
-
-pub proof fn stays_between_its_ends(span: Span, first: Int, middle: Int, last: Int, slack: Int) {
-  require span.lines_up((first, middle, last), slack)
-  claim min(first, last) - slack <= middle <= max(first, last) + slack
 }

@@ -1,7 +1,7 @@
 // Works forward, from a salary to take-home pay.
-import ./bands { Band, charges_only_inside, max_bands, tax_keeps_pace }
+import ./bands { Band, max_bands, tax_keeps_pace }
 import ./money { Cents, Rate, max_cents, rate_on, share }
-import ./reliefs { Children, Relief, relief_only_shrinks }
+import ./reliefs { Children, Relief }
 import ./system { Contribution, System, max_rules }
 
 const max_lines = 1 + max_bands + 2 * max_rules
@@ -130,14 +130,6 @@ pub proof fn income_keeps_pace(worker: Worker, less: Cents, more: Cents) {
 pub proof fn taxable_only_grows(worker: Worker, less: Cents, more: Cents) {
   require less <= more
   claim worker.taxable(less) <= worker.taxable(more)
-
-  (low, high) = (worker.income(less), worker.income(more))
-  income_keeps_pace(worker, less, more)
-  prove every relief in worker.system.allowances {
-    relief.worth(worker.children, high) <= relief.worth(worker.children, low)
-  } by {
-    relief_only_shrinks(relief, worker.children, low, high)
-  }
 }
 
 // Nobody keeps more than the whole of a raise. Working backward rests on this.
@@ -147,21 +139,17 @@ pub proof fn keeps_at_most_the_raise(worker: Worker, less: Cents, more: Cents) {
 
   (rules, children) = (worker.system, worker.children)
   (low, high) = (worker.income(less), worker.income(more))
-  income_keeps_pace(worker, less, more)
   prove every relief in rules.credits {
     relief.worth(children, high) <= relief.worth(children, low)
-  } by {
-    relief_only_shrinks(relief, children, low, high)
   }
 
-  prove every rule in rules.contributions { rule.band.charge(less) <= rule.band.charge(more) } by {
-    charges_only_inside(rule.band, less, more)
-  }
+  prove every rule in rules.contributions { rule.band.charge(less) <= rule.band.charge(more) }
 
+  // Tax only grows, since taxable income does.
   taxable_only_grows(worker, less, more)
   tax_keeps_pace(rules.schedule, worker.taxable(less), worker.taxable(more))
 
-  // So the credits only shrink, and the contributions only grow.
+  // The credits only shrink, and the contributions only grow.
   prove worker.total_relief(rules.credits, high) <= worker.total_relief(rules.credits, low)
     and rules.contributions.sum(rule => rule.band.charge(less))
       <= rules.contributions.sum(rule => rule.band.charge(more))

@@ -98,11 +98,13 @@ pub fn traps_for(worker: Worker) -> List<Trap> {
         and worker.take_home(previous) < worker.take_home(peak)
     }
 
+    // The peak is the best so far, and the open trap has the deepest loss since.
     invariant 0 <= worker.take_home(peak) - worker.take_home(previous) <= depth_of(open)
     invariant none_beats(worker, worker.take_home(peak), previous)
     invariant none_loses_more(worker, depth_of(open), peak, previous)
-    invariant every trap in traps { is_real(worker, trap) }
-    invariant every trap in traps { is_measured(worker, trap) }
+
+    // The traps that have closed are right, and account for all that's below the peak.
+    invariant every trap in traps { is_real(worker, trap) and is_measured(worker, trap) }
     invariant every trap in traps { ends_by(trap, peak) }
     invariant misses_none(worker, traps, to: peak)
     invariant are_apart(traps)
@@ -127,12 +129,7 @@ pub fn traps_for(worker: Worker) -> List<Trap> {
   }
 
   prove previous == max_cents
-  if open is some(trap) {
-    traps.push(trap)
-  } else {
-    proof is_no_trap(worker, peak, previous, previous)
-  }
-
+  if open is some(trap) { traps.push(trap) }
   traps
 }
 
@@ -153,7 +150,6 @@ fn closed(worker: Worker, trap: Trap, from: Cents, to: Cents) -> Trap {
   best = worker.take_home(trap.edge)
   recovery = last_salary_where(salary => worker.take_home(salary) < best, from, to) + 1
   proof keeps_at_most_the_raise(worker, recovery - 1, recovery)
-  prove worker.take_home(recovery) == best
   proof hides_nothing_between(worker, from, recovery)
   proof is_no_trap(worker, recovery, recovery, to)
   Trap { ..trap, recovery }

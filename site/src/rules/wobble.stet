@@ -3,7 +3,7 @@
 // corners speak for every salary.
 import ./bands { Band, Schedule, slices_add_up, tax_keeps_pace }
 import ./corners { enters, has_no_corner_between, is_corner, turns }
-import ./lines { Span, shares_stay_straight, stays_between_its_ends, sums_stay_straight }
+import ./lines { Span, shares_stay_straight, sums_stay_straight }
 import ./money { Cents, max_cents, rate_on }
 import ./payslip { Worker, income_keeps_pace, taxable_only_grows }
 import ./reliefs { Relief, relief_only_shrinks }
@@ -11,7 +11,9 @@ import ./system { System }
 
 part proofs/wobble
 
-// Returns the most, in cents, by which take-home pay can be off that line.
+// Returns the most, in cents, by which take-home pay can be off that line. The pension and each
+// contribution round once, and a fade has the pension's rounding as well as its own. Tax has its
+// own, the pension's and the allowances', and a cent more for each allowance where a band starts.
 pub fn wobble_of(rules: System) -> Int {
   claim 3 <= result <= 51
 
@@ -41,12 +43,10 @@ pub proof fn hides_nothing_between(worker: Worker, from: Cents, to: Cents) {
     if from <= at <= to { low <= worker.take_home(at) <= high }
   }
 
-  (first, last) = (worker.take_home(from), worker.take_home(to))
   prove every at: Cents {
     if from < at < to { low <= worker.take_home(at) <= high }
   } by {
     span = Span { from, at, to }
     is_straight_between_corners(worker, span)
-    stays_between_its_ends(span, first, worker.take_home(at), last, wobble_of(worker.system))
   }
 }

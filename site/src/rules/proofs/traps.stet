@@ -11,10 +11,6 @@ proof fn are_neighbors(worker: Worker, corners: [Cents], at: Int) {
   }
 
   claim has_no_corner_between(worker, if at == 0 { 0 } else { corners[at - 1] }, corners[at])
-
-  prove every later in 0..corners.size {
-    every earlier in 0..later { corners[earlier] <= corners[later] }
-  }
 }
 
 // Nobody is well behind in a dip of under a dollar, or on the straight climb that follows it.

@@ -94,10 +94,10 @@ proof fn relief_is_straight(worker: Worker, relief: Relief, span: Span) {
   (low, middle, high) = (worker.income(from), worker.income(at), worker.income(to))
   (first, second, last) =
     (worker.worth(relief, from), worker.worth(relief, at), worker.worth(relief, to))
-  income_keeps_pace(worker, from, at)
   income_keeps_pace(worker, at, to)
   relief_only_shrinks(relief, worker.children, low, middle)
-  relief_only_shrinks(relief, worker.children, middle, high)
+
+  // A relief that hardly changes is straight enough. A fade has the pension's rounding and its own.
   if first - last > 1 {
     is_fading_throughout(worker, relief, from, to)
     income_is_straight(worker, span)
@@ -124,21 +124,11 @@ proof fn is_fading_throughout(worker: Worker, relief: Relief, from: Cents, to: C
   prove not turns(worker, relief, from + 1)
 
   income_keeps_pace(worker, from, from + 1)
-  income_keeps_pace(worker, from, to)
   relief_only_shrinks(relief, worker.children, worker.income(from), worker.income(from + 1))
-  prove worker.worth(relief, from + 1) > 0
-  prove every salary in from + 1..to { worker.worth(relief, salary + 1) > 0 } by {
-    prove not turns(worker, relief, salary)
-  }
+  prove every salary in from + 1..to { worker.worth(relief, salary + 1) > 0 }
 
-  prove worker.worth(relief, to) > 0
-  prove relief.withdrawal == :fades
   if worker.income(from) < relief.limit {
-    prove every salary in from + 1..to { worker.income(salary + 1) <= relief.limit } by {
-      prove not turns(worker, relief, salary)
-    }
-
-    prove worker.income(to) <= relief.limit
+    prove every salary in from + 1..to { worker.income(salary + 1) <= relief.limit }
   }
 }
 
@@ -168,8 +158,9 @@ proof fn tax_is_straight(worker: Worker, span: Span) {
   taxable_only_grows(worker, from, from + 1)
   taxable_only_grows(worker, from + 1, at)
   taxable_only_grows(worker, at, to)
+
+  // No band is entered on the way, so only the one that the span ends in has a charge that changes.
   top = worker.taxable(to)
-  if top > 0 { some_band_has(schedule, top) }
   if schedule.bands.first_where(band => band.from < top <= band.to) is some(band) {
     stays_in_band(worker, band, from + 1, to)
     grows_slowly(worker, from)
@@ -188,25 +179,13 @@ proof fn tax_is_straight(worker: Worker, span: Span) {
   }
 }
 
-proof fn some_band_has(schedule: Schedule, taxable: Cents) {
-  require taxable > 0
-  claim any band in schedule.bands { band.from < taxable <= band.to }
-
-  if schedule.bands.find_where(band => taxable <= band.to) is some(at) {
-    prove schedule.bands[at].from < taxable
-  }
-}
-
 proof fn stays_in_band(worker: Worker, band: Band, from: Cents, to: Cents) {
   require from <= to and band.from < worker.taxable(to)
   require every salary in from..to { not enters(worker, band, salary) }
   claim band.from < worker.taxable(from)
   decreases to - from
 
-  if from < to {
-    stays_in_band(worker, band, from + 1, to)
-    prove not enters(worker, band, from)
-  }
+  if from < to { stays_in_band(worker, band, from + 1, to) }
 }
 
 // A cent of salary uncovers itself, and at most a cent more for each allowance that's fading.
@@ -219,9 +198,6 @@ proof fn grows_slowly(worker: Worker, salary: Cents) {
   income_keeps_pace(worker, salary, salary + 1)
   prove every relief in worker.system.allowances {
     relief.worth(worker.children, low) <= relief.worth(worker.children, high) + 1
-  } by {
-    prove not turns(worker, relief, salary + 1)
-    relief_only_shrinks(relief, worker.children, low, high)
   }
 }
 
@@ -280,10 +256,6 @@ proof fn taxes_at_its_rate(schedule: Schedule, band: Band, taxable: Cents) {
   if bands.find(band) is some(at) {
     prove every later in 0..bands.size {
       every earlier in 0..later { bands[earlier].to <= bands[later].from }
-    }
-
-    prove every other in 0..bands.size {
-      other == at or bands[other].charge(taxable) == bands[other].charge(band.from)
     }
 
     sum_differs_at(bands, at, it => it.charge(taxable), it => it.charge(band.from))

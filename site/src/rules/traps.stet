@@ -14,7 +14,11 @@ const least_loss = dollar
 // `recovery`, if it ever does.
 pub data Trap { edge: Cents, bottom: Cents, loss: Int, recovery: Cents? = none }
 
-pub fn Trap.has(self, salary: Cents) -> Bool { @edge < salary < (@recovery else max_cents + 1) }
+pub fn Trap.has(self, salary: Cents) -> Bool {
+  claim result == (salary > @edge and not ends_by(self, salary))
+
+  @edge < salary < (@recovery else max_cents + 1)
+}
 
 spec fn is_real(worker: Worker, trap: Trap) -> Bool {
   best = worker.take_home(trap.edge)

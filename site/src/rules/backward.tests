@@ -11,6 +11,17 @@ test "one cent more than the top of a cliff takes a salary on the far side of it
   expect salary_for(parent_in(:cliffland), 50_800_01) == 67_347_00
 }
 
+test "the top of a cliff is found when it's between two dollars" {
+  // With a 7% pension, the child credit stops above $61,290.32, which takes home $50,696.77.
+  var worker = Worker { ..parent_in(:cliffland), pension_rate: 700 }
+  expect salary_for(worker, 50_696_77) == 61_290_32
+
+  // Now no salary on the far side catches up.
+  worker.system.schedule.set_rate(2, 10_000)
+  worker.system.schedule.set_rate(3, 10_000)
+  expect salary_for(worker, 50_696_77) == 61_290_32
+}
+
 test "a target that credits already meet needs no salary" {
   expect salary_for(parent_in(:cliffland), 9000_00) == 0
 }

@@ -1,6 +1,8 @@
 // Works backward, from take-home pay to a salary.
+import ./corners { is_corner }
 import ./money { Cents, dollar, max_cents }
 import ./payslip { Worker, keeps_at_most_the_raise }
+import ./wobble { wobble_of }
 
 spec fn all_fall_short(worker: Worker, target: Int, below: Int) -> Bool {
   every salary: Cents {
@@ -18,6 +20,15 @@ pub fn salary_for(worker: Worker, target: Cents) -> Cents? {
   claim terminates
   claim if result is some(found) { worker.take_home(found) >= target and found % dollar == 0 }
   claim all_fall_short(worker, target, below: result else max_cents + 1)
+
+  // Nobody is told to earn a dollar more than they need, or that what they could have is out of
+  // reach. That's exact at a corner, such as the top of a cliff, and within the wobble elsewhere.
+  claim every salary: Cents {
+    if salary + dollar <= (result else max_cents + dollar) {
+      margin = if is_corner(worker, salary) { 0 } else { wobble_of(worker.system) }
+      worker.take_home(salary) < target + margin
+    }
+  }
 
   var salary = 0
   while salary <= max_cents {

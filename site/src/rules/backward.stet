@@ -1,42 +1,81 @@
 // Works backward, from take-home pay to a salary.
-import ./corners { is_corner }
+import ./corners { are_neighbors, corners_for, has_no_corner_between, is_corner }
 import ./money { Cents, dollar, max_cents }
 import ./payslip { Worker, keeps_at_most_the_raise }
-import ./wobble { wobble_of }
+import ./wobble { hides_nothing_between, wobble_of }
 
-spec fn all_fall_short(worker: Worker, target: Int, below: Int) -> Bool {
+spec fn dollars_fall_short(worker: Worker, target: Int, below: Int) -> Bool {
   every salary: Cents {
     if salary < below and salary % dollar == 0 { worker.take_home(salary) < target }
   }
 }
 
-// Returns the lowest salary in whole dollars that takes home the target or more.
-//
-// Take-home pay goes down as well as up, so a binary search could land on the wrong side of a
-// cliff. This one adds the shortfall to the salary until there's none left. Nobody keeps more than
-// the whole of a raise, so it can never step over an answer.
+// This is exact at a corner, such as the top of a cliff, and within the wobble elsewhere.
+spec fn all_fall_short(worker: Worker, target: Int, to: Int) -> Bool {
+  every salary: Cents {
+    margin = if is_corner(worker, salary) { 0 } else { wobble_of(worker.system) }
+    if salary <= to { worker.take_home(salary) < target + margin }
+  }
+}
+
+// Returns the lowest salary, to the dollar, that takes home the target or more. It only has cents
+// if it's a corner, since the next whole dollar may then be over a cliff.
 pub fn salary_for(worker: Worker, target: Cents) -> Cents? {
   claim never panics
   claim terminates
-  claim if result is some(found) { worker.take_home(found) >= target and found % dollar == 0 }
-  claim all_fall_short(worker, target, below: result else max_cents + 1)
-
-  // Nobody is told to earn a dollar more than they need, or that what they could have is out of
-  // reach. That's exact at a corner, such as the top of a cliff, and within the wobble elsewhere.
-  claim every salary: Cents {
-    if salary + dollar <= (result else max_cents + dollar) {
-      margin = if is_corner(worker, salary) { 0 } else { wobble_of(worker.system) }
-      worker.take_home(salary) < target + margin
-    }
+  claim if result is some(found) {
+    worker.take_home(found) >= target and (found % dollar == 0 or corners_for(worker).has(found))
   }
 
-  var salary = 0
-  while salary <= max_cents {
-    // No salary that has been passed over was an answer.
-    invariant salary % dollar == 0 and all_fall_short(worker, target, below: salary)
+  claim dollars_fall_short(worker, target, below: result else max_cents + 1)
+
+  // Nobody is told to earn a dollar more than they need, or that what they could have is out of
+  // reach.
+  claim all_fall_short(worker, target, to: (result else max_cents + dollar) - dollar)
+
+  if worker.take_home(0) >= target { return 0 }
+  corners = corners_for(worker)
+  var previous: Cents = 0
+  for at, corner in corners {
+    invariant previous == (if at == 0 { 0 } else { corners[at - 1] })
+    invariant worker.take_home(previous) < target and all_fall_short(worker, target, to: previous)
+    invariant dollars_fall_short(worker, target, below: previous + 1)
+
+    proof are_neighbors(worker, corners, at)
+    if salary_between(worker, target, previous, corner) is some(found) { return found }
+    previous = corner
+  }
+
+  prove previous == max_cents
+  none
+}
+
+// Looks above one corner, and as far as the next.
+fn salary_between(worker: Worker, target: Cents, from: Cents, to: Cents) -> Cents? {
+  proved require from <= to and has_no_corner_between(worker, from, to)
+  proved require worker.take_home(from) < target and all_fall_short(worker, target, to: from)
+  proved require dollars_fall_short(worker, target, below: from + 1)
+  claim if result is some(found) {
+    worker.take_home(found) >= target and (found % dollar == 0 or found == to)
+  } else {
+    worker.take_home(to) < target
+  }
+
+  claim dollars_fall_short(worker, target, below: result else to + 1)
+  claim all_fall_short(worker, target, to: (result else to + dollar) - dollar)
+
+  // This adds the shortfall to the salary until there's none left. Nobody keeps more than the whole
+  // of a raise, so it can never step over an answer.
+  var salary = (from / dollar + 1) * dollar
+  while salary <= to {
+    invariant salary > from and salary % dollar == 0
+    invariant dollars_fall_short(worker, target, below: salary)
 
     shortfall = target - worker.take_home(salary)
-    if shortfall <= 0 { return salary }
+    if shortfall <= 0 {
+      proof cents_fall_short(worker, target, from, salary)
+      return salary
+    }
 
     prove every higher: Cents {
       if salary <= higher < salary + shortfall { worker.take_home(higher) < target }
@@ -47,5 +86,19 @@ pub fn salary_for(worker: Worker, target: Cents) -> Cents? {
     salary += shortfall.ceil_div(dollar) * dollar
   }
 
-  none
+  proof cents_fall_short(worker, target, from, to)
+  proof hides_nothing_between(worker, from, to)
+  if worker.take_home(to) >= target { to } else { none }
+}
+
+// Pay is straight from a corner to each whole dollar before the next, so if those fall short, the
+// cents between them do too.
+proof fn cents_fall_short(worker: Worker, target: Cents, from: Cents, to: Cents) {
+  require has_no_corner_between(worker, from, to)
+  require worker.take_home(from) < target and all_fall_short(worker, target, to: from)
+  require dollars_fall_short(worker, target, below: to)
+  claim all_fall_short(worker, target, to: to - dollar)
+
+  last_dollar = (to - 1) / dollar * dollar
+  if from < last_dollar { hides_nothing_between(worker, from, last_dollar) }
 }

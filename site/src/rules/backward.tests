@@ -32,10 +32,14 @@ test "a target above what a 100% band leaves is out of reach" {
   expect salary_for(worker, worker.take_home(max_cents) + 1) is none
 }
 
-test "it finds what trying every dollar finds" (toy: Toy, dollars: u8) {
+test "it finds what trying every dollar and every corner finds" (toy: Toy, dollars: u8) {
   worker = toy.worker()
   target = max(worker.take_home(Int(dollars) * 100), 0)
   var lowest = 0
   while worker.take_home(lowest) < target { lowest += 100 }
+  for corner in corners_for(worker) {
+    if worker.take_home(corner) >= target { lowest = min(lowest, corner) }
+  }
+
   expect salary_for(worker, target) == lowest
 }

@@ -61,6 +61,16 @@ pub fn corners_for(worker: Worker) -> List<Cents> {
   found.sorted()
 }
 
+pub proof fn are_neighbors(worker: Worker, corners: [Cents], at: Int) {
+  require 0 <= at < corners.size
+  require every i in 1..corners.size { corners[i - 1] <= corners[i] }
+  require every salary: Cents {
+    if is_corner(worker, salary) { corners.has(salary) }
+  }
+
+  claim has_no_corner_between(worker, if at == 0 { 0 } else { corners[at - 1] }, corners[at])
+}
+
 fn entry_to(worker: Worker, band: Band) -> Cents {
   claim every salary: Cents {
     if enters(worker, band, salary) { salary == result }

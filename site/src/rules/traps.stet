@@ -1,5 +1,5 @@
 // A trap is a stretch of salaries that take home less than some lower salary does.
-import ./corners { corners_for, has_no_corner_between, is_corner }
+import ./corners { are_neighbors, corners_for, has_no_corner_between }
 import ./money { Cents, dollar, max_cents }
 import ./payslip { Worker, keeps_at_most_the_raise }
 import ./search { last_salary_where }

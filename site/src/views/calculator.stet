@@ -66,7 +66,7 @@ view LiveField(label: Str, number: Int?, unit: Unit = :dollars, on.enter: Int) {
 fn salary_note(found: Int?, take_home: Int?, is_backward: Bool) -> Text {
   (some(salary), some(in_hand)) = (found, take_home) else return "No salary was found."
   if not is_backward { return monthly(salary) }
-  "The lowest in whole dollars. It takes home {exact_dollars(in_hand)}."
+  "The lowest, to the dollar. It takes home {exact_dollars(in_hand)}."
 }
 
 fn monthly(yearly: Int) -> Text {

@@ -3,16 +3,6 @@ part of traps
 // This is the most that any corner since the peak has lost.
 spec fn depth_of(open: Trap?) -> Int { open?.loss else least_loss - 1 }
 
-proof fn are_neighbors(worker: Worker, corners: [Cents], at: Int) {
-  require 0 <= at < corners.size
-  require every i in 1..corners.size { corners[i - 1] <= corners[i] }
-  require every salary: Cents {
-    if is_corner(worker, salary) { corners.has(salary) }
-  }
-
-  claim has_no_corner_between(worker, if at == 0 { 0 } else { corners[at - 1] }, corners[at])
-}
-
 // Nobody is well behind in a dip of under a dollar, or on the straight climb that follows it.
 proof fn is_no_trap(worker: Worker, peak: Cents, from: Cents, to: Cents) {
   require peak <= from <= to and has_no_corner_between(worker, from, to)

@@ -32,6 +32,15 @@ test "a target above what a 100% band leaves is out of reach" {
   expect salary_for(worker, worker.take_home(max_cents) + 1) is none
 }
 
+test "a target just above a 100% band is refused without trying every dollar" {
+  // A test's steps are limited, and trying every dollar for each of these would use them up.
+  var worker = parent_in(:cliffland)
+  worker.system.schedule.set_rate(3, 10_000)
+  for over in 1..=100 {
+    expect salary_for(worker, worker.take_home(max_cents) + over) is none
+  }
+}
+
 test "it finds what trying every dollar and every corner finds" (toy: Toy, dollars: u8) {
   worker = toy.worker()
   target = max(worker.take_home(Int(dollars) * 100), 0)

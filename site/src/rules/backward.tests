@@ -1,4 +1,7 @@
-import ./samples { Toy, parent_in }
+import ./bands { Band }
+import ./money { full_rate }
+import ./samples { Toy, full_size_worker, parent_in }
+import ./system { Contribution }
 
 test "a take-home amount leads back to its salary" {
   expect salary_for(parent_in(:cliffland), 49_440_00) == 58_000_00
@@ -38,6 +41,33 @@ test "a target just above a 100% band is refused without trying every dollar" {
   worker.system.schedule.set_rate(3, 10_000)
   for over in 1..=100 {
     expect salary_for(worker, worker.take_home(max_cents) + over) is none
+  }
+}
+
+// Each of these takes all that's left of a high earner's raise.
+type Leveler = band | pension | contribution
+
+test "however pay levels off, a hundred searches just above its best fit in a test's steps" {
+  var worker = full_size_worker(u32(each(0..40)))
+  (top, leveler) = (worker.system.schedule.top(), each(Leveler.band, :pension, :contribution))
+  match leveler {
+    :band => worker.system.schedule.set_rate(worker.system.schedule.bands.size - 1, full_rate)
+    :pension => worker.pension_rate = full_rate
+    :contribution => {
+      worker.pension_rate = 0
+      band = Band { ..top, rate: full_rate - top.rate }
+      worker.system.contributions = [Contribution { name: "The rest", band }]
+    }
+  }
+
+  best = corners_for(worker).map(corner => worker.take_home(corner)).max() else panic("no corners")
+
+  // Rates that cancel out still round apart, so within the wobble any dollar may be the answer.
+  margin = if leveler == :contribution { wobble_of(worker.system) } else { 0 }
+  for over in 1..=100 {
+    target = min(best + margin + over, max_cents)
+    found = salary_for(worker, target)
+    expect if found is some(salary) { worker.take_home(salary) >= target } else { best < target }
   }
 }
 

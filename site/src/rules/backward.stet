@@ -1,7 +1,7 @@
 // Works backward, from take-home pay to a salary.
 import ./corners { are_neighbors, corners_for, has_no_corner_between, is_corner }
 import ./money { Cents, dollar, max_cents }
-import ./payslip { Worker, keeps_at_most_the_raise }
+import ./payslip { Worker, keeps_at_most_the_raise, tax_alone_is_no_trap }
 import ./wobble { hides_nothing_between, wobble_of }
 
 spec fn dollars_fall_short(worker: Worker, target: Int, below: Int) -> Bool {
@@ -64,9 +64,14 @@ fn salary_between(worker: Worker, target: Cents, from: Cents, to: Cents) -> Cent
   claim dollars_fall_short(worker, target, below: result else to + 1)
   claim all_fall_short(worker, target, to: (result else to + dollar) - dollar)
 
+  proof hides_nothing_between(worker, from, to)
+
+  // Where pay is level and just short, the loop below would try every dollar.
+  var salary = (from / dollar + 1) * dollar
+  if salary <= to and ceiling_between(worker, salary, to) < target { return none }
+
   // This adds the shortfall to the salary until there's none left. Nobody keeps more than the whole
   // of a raise, so it can never step over an answer.
-  var salary = (from / dollar + 1) * dollar
   while salary <= to {
     invariant salary > from and salary % dollar == 0
     invariant dollars_fall_short(worker, target, below: salary)
@@ -87,8 +92,27 @@ fn salary_between(worker: Worker, target: Cents, from: Cents, to: Cents) -> Cent
   }
 
   proof cents_fall_short(worker, target, from, to)
-  proof hides_nothing_between(worker, from, to)
   if worker.take_home(to) >= target { to } else { none }
+}
+
+fn ceiling_between(worker: Worker, from: Cents, to: Cents) -> Int {
+  proved require has_no_corner_between(worker, from, to)
+  claim every salary: Cents {
+    if from <= salary <= to { worker.take_home(salary) <= result }
+  }
+
+  if worker.is_only_taxed(from, to) {
+    prove every salary: Cents {
+      if from <= salary <= to { worker.take_home(salary) <= worker.take_home(to) }
+    } by {
+      tax_alone_is_no_trap(worker, from, salary, to)
+    }
+
+    return worker.take_home(to)
+  }
+
+  proof hides_nothing_between(worker, from, to)
+  max(worker.take_home(from), worker.take_home(to)) + wobble_of(worker.system)
 }
 
 // Pay is straight from a corner to each whole dollar before the next, so if those fall short, the

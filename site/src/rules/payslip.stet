@@ -154,3 +154,26 @@ pub proof fn keeps_at_most_the_raise(worker: Worker, less: Cents, more: Cents) {
     and rules.contributions.sum(rule => rule.band.charge(less))
       <= rules.contributions.sum(rule => rule.band.charge(more))
 }
+
+// No allowance, credit or contribution changes between the two salaries.
+pub fn Worker.is_only_taxed(self, less: Cents, more: Cents) -> Bool {
+  @system.allowances.all(rule => @worth(rule, less) == @worth(rule, more))
+    and @system.credits.all(rule => @worth(rule, less) == @worth(rule, more))
+    and @system.contributions.all(rule => rule.band.charge(less) == rule.band.charge(more))
+}
+
+// By themselves, the pension and the tax bands never make a raise cost anything, even a cent.
+pub proof fn tax_alone_is_no_trap(worker: Worker, from: Cents, at: Cents, to: Cents) {
+  require from <= at <= to and worker.is_only_taxed(from, to)
+  claim worker.take_home(at) <= worker.take_home(to)
+
+  (rules, children) = (worker.system, worker.children)
+  (low, high) = (worker.income(at), worker.income(to))
+  income_keeps_pace(worker, from, at)
+  income_keeps_pace(worker, at, to)
+  prove every rule in rules.allowances { rule.worth(children, low) == rule.worth(children, high) }
+  prove every rule in rules.credits { rule.worth(children, low) == rule.worth(children, high) }
+  prove every rule in rules.contributions { rule.band.charge(at) == rule.band.charge(to) }
+  taxable_only_grows(worker, at, to)
+  tax_keeps_pace(rules.schedule, worker.taxable(at), worker.taxable(to))
+}

@@ -83,3 +83,11 @@ test "the axis and the salary's marker are in their places" {
   expect styles(tab, ".axis span:nth-child(4)", ["left"]) == ["50%"]
   expect tab.texts(css(".you")) == ["$59,000"] and styles(tab, ".you", ["left"]) == ["46.67%"]
 }
+
+test "a close-up's axes are right above a million dollars" {
+  tab = open_tab("/")
+  tab.type("Yearly salary", "1,950,000")
+  tab.click("Close-up")
+  expect tab.texts(css("#take-home-plot .rule")) == ["$1.02m", "$1.025m", "$1.03m", "$1.035m"]
+  expect tab.texts(css(".axis span"))[..3] == ["$1.935m", "$1.94m", "$1.945m"]
+}

@@ -20,3 +20,14 @@ test "what's unclear isn't read" {
 test "what a field shows reads back the same" (unit: Unit, number: u32) {
   expect unit.read(unit.digits(number)) == Int(number)
 }
+
+type Zeros = Int where 0 <= it <= 7
+
+test "an axis's label is exactly its amount, however round that is" (digits: i16, zeros: Zeros) {
+  cents = Int(digits) * 10.pow(zeros)
+  label = short_dollars(cents)
+  number = label.replace("−", "").replace("$", "").replace(",", "")
+  places = if number.ends_with("m") { 8 } else if number.ends_with("k") { 5 } else { 2 }
+  expect read_scaled(number.replace("m", "").replace("k", ""), places) == cents.abs()
+  expect label.starts_with("−") == (cents < 0)
+}

@@ -31,14 +31,13 @@ pub fn signed_dollars(cents: Int) -> Text {
   if cents > 0 { "+{exact_dollars(cents)}" } else { exact_dollars(cents) }
 }
 
-// This is for a chart's axis, whose amounts are round.
+// This is for a chart's axis. It only shortens whole thousands, so it never rounds.
 pub fn short_dollars(cents: Int) -> Text {
-  if cents.abs() >= 1_000_000_00 { return "{dollars(cents / 1_000_000)}m" }
-  if cents.abs() >= 1000_00 and cents % 1000_00 == 0 {
-    "{dollars(cents / 1000)}k"
-  } else {
-    dollars(cents)
-  }
+  if cents == 0 or cents % 1000_00 != 0 { return dollars(cents) }
+  thousands = cents.abs() / 1000_00
+  if thousands < 1000 { return "{dollars(cents / 1000)}k" }
+  if thousands % 10 == 0 { return "{dollars(cents / 1_000_000)}m" }
+  "{minus(cents)}${thousands / 1000}.{(thousands % 1000).zero_pad(3)}m"
 }
 
 fn minus(number: Int) -> Str {

@@ -51,3 +51,27 @@ test "a trap is given both ends, unless it has no way out" {
   expect tab.texts(spans) == ["Anywhere above $60,000"]
   expect tab.has_text(css("#trap-list .note"), "You're up to $19,400 worse off")
 }
+
+test "a small credit isn't blamed for all of a trap that the rates dig" {
+  // The credit is only worth $3,000.
+  var rules = Country.cliffland.system()
+  rules.contributions[0].band.rate = 10_000
+  tab = open_tab("/")
+  tab.store(:local, "rules", json.encode(rules))
+  tab.type("Children", "0")
+  expect tab.texts(css("#trap-list .note")) == [
+    "You're up to $18,400 worse off, because Low-pay credit fades and the rates add up to over 100%.",
+  ]
+}
+
+test "an allowance isn't blamed if losing it brings no tax" {
+  var rules = Country.cliffland.system()
+  rules.schedule.set_rate(1, 0)
+  rules.schedule.set_rate(2, 0)
+  rules.allowances[0].withdrawal = :stops
+  rules.allowances[0].limit = rules.credits[1].limit
+  tab = open_tab("/")
+  tab.store(:local, "rules", json.encode(rules))
+  expect tab.texts(css("#trap-list .note")).first()
+    == "You're up to $3,599.99 worse off, because Child credit stops."
+}

@@ -1,5 +1,6 @@
 // Puts the rules' answers into words.
 import ./notation { dollars, percentage }
+import ./rules/blame { blame_for }
 import ./rules/money { Cents }
 import ./rules/payslip { Source, Worker }
 import ./rules/reliefs { Relief }
@@ -40,15 +41,9 @@ pub fn state_of(relief: Relief, worker: Worker, salary: Cents) -> Text {
   }
 }
 
-// Names what's lost on the way down to a trap's bottom.
 pub fn cause_of(trap: Trap, worker: Worker) -> Text {
-  var causes = List<Text>()
-  for relief in worker.system.credits + worker.system.allowances {
-    // A fade may take one cent at another relief's cutoff, and isn't to blame for that.
-    if worker.worth(relief, trap.edge) - worker.worth(relief, trap.bottom) > 1 {
-      causes.push("{relief.name} {relief.withdrawal.name}")
-    }
-  }
-
-  if causes.is_empty() { "the rates add up to over 100%" } else { causes.join(" and ") }
+  found = blame_for(trap, worker)
+  var causes = found.reliefs.map(relief => "{relief.name} {relief.withdrawal.name}")
+  if found.do_rates_lose { causes.push("the rates add up to over 100%") }
+  causes.join(" and ")
 }

@@ -111,6 +111,18 @@ test "a half-typed entry doesn't land on another rule when a second tab removes 
   expect second.value("Childcare grant amount") == "1,500"
 }
 
+test "a half-typed band's rate or name doesn't land on the next row either" {
+  (first, second) = (open_editor(), open_editor())
+  (field, rule, next_field, kept) = each(
+    ("Band 2 rate", "Band 2", "Band 2 rate", "40"),
+    ("Rename Child credit", "Child credit", "Rename Childcare grant", "Childcare grant"),
+  )
+  first.type(field, "9")
+  second.click("Remove {rule}")
+  first.press("enter")
+  expect second.value(next_field) == kept
+}
+
 test "a contribution says what it costs at its cap" {
   expect open_editor().is_visible("It costs $4,800 at most.")
 }

@@ -91,3 +91,18 @@ test "a close-up's axes are right above a million dollars" {
   expect tab.texts(css("#take-home-plot .rule")) == ["$1.02m", "$1.025m", "$1.03m", "$1.035m"]
   expect tab.texts(css(".axis span"))[..3] == ["$1.935m", "$1.94m", "$1.945m"]
 }
+
+test "a finger on the curves takes over from a salary that was being typed" {
+  tab = open_blank_tab()
+  tab.add_touch_screen()
+  tab.resize(390, 1200)
+  tab.visit("/")
+  tab.type("Yearly salary", "70000")
+  tab.finger_down(slider, 30.0, 150.0)
+  tab.finger_move(slider, 60.0, 150.0)
+  tab.finger_up()
+  expect tab.value("Take-home pay") == "31,735"
+  expect tab.value("Yearly salary") == "30,500"
+  tab.press("tab")
+  expect tab.value("Yearly salary") == "30,500"
+}

@@ -16,6 +16,7 @@ pub view NumberField(
   on.abandon,
 ) {
   var typed: Text? = none
+  var previewed: Int? = none
 
   live highest = if unit == :percent { full_rate } else { most }
   live is_wrong = @typed is some(text) and not text.is_blank() and accepted(text) is none
@@ -27,6 +28,13 @@ pub view NumberField(
     @typed = none
   }
 
+  // A finger on the curves, or another tab, can change the number without taking the focus.
+  task give_way {
+    restart on number
+
+    if number is none or number != @previewed { @typed = none }
+  }
+
   fn accepted(text: Str) -> Int? {
     entered = try unit.read(text)
     if least <= entered <= @highest { entered } else { none }
@@ -35,7 +43,9 @@ pub view NumberField(
   fn type_in(text: Str) {
     if @typed is none { on.begin() }
     @typed = text
-    if accepted(text) is some(entered) { on.preview(entered) }
+    entered = accepted(text) else return
+    @previewed = entered
+    on.preview(entered)
   }
 
   fn finish() {

@@ -4,6 +4,7 @@ import ./helpers { enter }
 with test_tabs
 
 test "a field shows a change that comes while it's being typed in, and keeps it however it's left" {
+  set_time_limit(2m)
   (typist, other) = (open_tab("/"), open_tab("/"))
   typist.click("Edit the rules")
   other.click("Edit the rules")

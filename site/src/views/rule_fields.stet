@@ -143,8 +143,17 @@ view WithdrawalFields(relief: Relief, on.edit: Relief) {
 }
 
 pub view NameField(name: Text, on.rename: Text) {
-  fn rename(typed: Str) {
-    trimmed = unicode.trim(typed)
+  var typed: Text? = none
+
+  // As with a number, the next row mustn't get what was being typed if this one is removed.
+  task forget_typing {
+    restart on name
+
+    @typed = none
+  }
+
+  fn finish() {
+    trimmed = unicode.trim(@typed.take() else return)
     if not trimmed.is_empty() { on.rename(trimmed) }
   }
 
@@ -152,8 +161,10 @@ pub view NameField(name: Text, on.rename: Text) {
     class="name"
     aria-label="Rename {name}"
     maxlength="40"
-    value={name}
-    on.change={rename(value)}
+    value={@typed else name}
+    on.input={@typed = value}
+    on.blur={finish()}
+    on.change={finish()}
   />
 }
 

@@ -68,3 +68,11 @@ test "Escape takes back a target that's being typed" {
   tab.press("escape")
   expect tab.value("Yearly salary") == "59,000" and tab.value("Take-home pay") == "50,120"
 }
+
+test "Escape takes back its own entry, and no other" {
+  (first, second) = (open_tab("/"), open_tab("/"))
+  first.type("Pension", "7")
+  second.type("Children", "5")
+  first.press("escape")
+  expect second.value("Pension") == "5" and second.value("Children") == "5"
+}

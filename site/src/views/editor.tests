@@ -1,4 +1,6 @@
+import json
 import test_tabs { BrowserTab, css, open_tab }
+import ../rules/countries { Country }
 import ./helpers { enter }
 
 with test_tabs
@@ -101,6 +103,16 @@ test "two tabs edit the same rules, and neither can undo the other's work" {
   expect first.is_disabled("Undo")
   first.press_in("Child credit amount", "enter")
   expect second.value("Take-home pay") == "52,320"
+}
+
+test "a tab that slept through another's edit doesn't save over it" {
+  tab = open_editor()
+  var theirs = Country.cliffland.system()
+  theirs.credits[1].amount = 2000_00
+  tab.store(:local, "rules", json.encode(theirs), is_heard: false)
+  enter(tab, "Band 1 rate", "3")
+  tab.reload()
+  expect tab.value("Child credit amount") == "2,000"
 }
 
 test "a half-typed entry doesn't land on another rule when a second tab removes its own" {

@@ -1,7 +1,9 @@
 import json
 import test_tabs { BrowserTab, css, open_tab }
+import ./rules/countries { Country }
 import ./rules/payslip { Worker }
 import ./rules/samples { Toy, full_size_worker }
+import ./rules/shortlist { Shortlist }
 
 with test_tabs
 
@@ -63,6 +65,52 @@ test "under full-size rules, all that stops is listed and flagged, however far o
   expect tab.texts(css("#take-home-plot .cutoff")) == lost.map(rule => "{rule.name} stops")
   expect tab.count(css("#kept-plot .cutoff")) == lost.size
   expect tab.count(css("#cutoff-list li")) == lost.size
+}
+
+type Use = click(button: Text) | fill(field: Text, ending: Text)
+
+test "no control saves over work that its tab hasn't heard of" {
+  tab = open_tab("/")
+  for button in ["Edit the rules", "Add a band", "Add a credit", "Undo"] { tab.click(button) }
+  tab.type("Yearly salary", "62500")
+  tab.click("Keep this salary as an offer")
+
+  var rules = Country.cliffland.system()
+  rules.contributions[0].name = "Their fund"
+  var offers = Shortlist {}
+  offers.add(62_500_00, 500)
+  offers.add(70_000_00, 0)
+  offers.rename(2, "Their offer")
+  tab.store(:local, "rules", json.encode(rules), is_heard: false)
+  tab.store(:local, "offers", json.encode(offers), is_heard: false)
+  tab.store(:local, "entries", json.encode(pay.Entries { children: 7 }), is_heard: false)
+
+  match each(
+    Use.click("Undo"),
+    :click("Redo"),
+    :click("Add an allowance"),
+    :click("Remove Band 2"),
+    :click("Child credit for each child"),
+    :click("Show Offer 1"),
+    :click("Remove Offer 1"),
+    :click("Raise the pension to 8.8%"),
+    :fill("Health fund rate", "enter"),
+    :fill("Rename Offer 1", "enter"),
+    :fill("Yearly salary", "escape"),
+    :fill("Take-home pay", "escape"),
+    :fill("Pension", "escape"),
+    :fill("Next raise", "enter"),
+  ) {
+    :click(button) => tab.click(button)
+    :fill(field, ending) => {
+      tab.type(field, "100")
+      tab.press(ending)
+    }
+  }
+
+  tab.reload()
+  expect tab.is_visible("Rename Their fund") and tab.is_visible("Rename Their offer")
+  expect tab.value("Children") == "7"
 }
 
 test "random use never breaks the page" {

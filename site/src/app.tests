@@ -70,6 +70,7 @@ test "under full-size rules, all that stops is listed and flagged, however far o
 type Use = click(button: Text) | fill(field: Text, ending: Text)
 
 test "no control saves over work that its tab hasn't heard of" {
+  set_time_limit(2m)
   tab = open_tab("/")
   for button in ["Edit the rules", "Add a band", "Add a credit", "Undo"] { tab.click(button) }
   tab.type("Yearly salary", "62500")

@@ -16,7 +16,7 @@ pub fn propose(proposal: Proposal) {
 
 pub fn accept() {
   proposal = @waiting.take() else return
-  law.change(it => it = proposal.rules)
+  if not law.change(it => it = proposal.rules) { return }
   if proposal.entries is some(entries) { pay.set_entries(entries) }
 }
 

@@ -44,14 +44,15 @@ pub live salary: Cents? = match @entries.given {
 }
 
 pub fn set_entries(all: Entries) { @saved.set(all) }
-pub fn set_salary(cents: Cents) { @saved.change(it => it.given = :salary(cents)) }
-pub fn set_target(cents: Cents) { @saved.change(it => it.given = :take_home(cents)) }
+pub fn set_given(given: Given) { @saved.change(it => it.given = given) }
+pub fn set_salary(cents: Cents) { set_given(:salary(cents)) }
+pub fn set_target(cents: Cents) { set_given(:take_home(cents)) }
 pub fn set_pension_rate(rate: Rate) { @saved.change(it => it.pension_rate = rate) }
 pub fn set_children(count: Children) { @saved.change(it => it.children = count) }
 pub fn set_raise(cents: Raise) { @saved.change(it => it.raise = cents) }
 
 pub fn set_job(cents: Cents, pension_rate: Rate) {
-  set_entries(Entries { ..@entries, given: :salary(cents), pension_rate })
+  @saved.change(it => it = Entries { ..it, given: :salary(cents), pension_rate })
 }
 
 pub fn go_to_best_salary() {

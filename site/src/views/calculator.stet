@@ -1,9 +1,9 @@
 // The fields at the top of the page.
 import icons { Icon }
-import ../notation { Unit, exact_dollars, dollars }
+import ../notation { exact_dollars, dollars }
 import ../rules/reliefs { Children, max_children }
 import ../state/pay
-import ./number_field { NumberField }
+import ./number_field { LiveField, NumberField }
 
 pub view Calculator() {
   live is_backward = pay.entries.given is :take_home(_)
@@ -13,7 +13,7 @@ pub view Calculator() {
   <section class="calculator" id="calculator" aria-label="Your pay">
     <label class="large salary">
       "Yearly salary"
-      <LiveField label="Yearly salary" number={pay.salary} on.enter={pay.set_salary(value)}/>
+      <PayField label="Yearly salary" number={pay.salary} on.enter={pay.set_salary(value)}/>
       <small id="salary-note">{salary_note(pay.salary, @in_hand, @is_backward)}</small>
     </label>
     <label>
@@ -38,7 +38,7 @@ pub view Calculator() {
     <span class="direction" class.backward={@is_backward}><Icon name={icons.arrow_right}/></span>
     <label class="large take-home">
       "Take-home pay"
-      <LiveField label="Take-home pay" number={@shown} on.enter={pay.set_target(value)}/>
+      <PayField label="Take-home pay" number={@shown} on.enter={pay.set_target(value)}/>
       <small id="take-home-note">
         if @shown is some(amount) { "{monthly(amount)} " }
         if @is_backward { "This is your target." } else { "Or type a target." }
@@ -47,19 +47,16 @@ pub view Calculator() {
   </section>
 }
 
-// The page follows this field at each key. If the edit is abandoned, it goes back to how it was, so
-// that a refused "101" doesn't leave "10" behind.
-view LiveField(label: Str, number: Int?, unit: Unit = :dollars, on.enter: Int) {
-  var before = pay.entries
+// This is like a LiveField, but abandoning an edit also restores which way the page was working.
+view PayField(label: Str, number: Int?, on.enter: Int) {
+  var before = pay.entries.given
 
   <NumberField
     label={label}
     number={number}
-    unit={unit}
-    on.begin={@before = pay.entries}
+    on.begin={@before = pay.entries.given}
     on.preview={on.enter(value)}
-    on.enter={on.enter(value)}
-    on.abandon={pay.set_entries(@before)}
+    on.abandon={pay.set_given(@before)}
   />
 }
 

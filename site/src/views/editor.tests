@@ -111,8 +111,21 @@ test "a tab that slept through another's edit doesn't save over it" {
   theirs.credits[1].amount = 2000_00
   tab.store(:local, "rules", json.encode(theirs), is_heard: false)
   enter(tab, "Band 1 rate", "3")
+  expect tab.has_text(css(".toast"), "The rules were changed in another tab")
+  enter(tab, "Band 1 rate", "3")
   tab.reload()
-  expect tab.value("Child credit amount") == "2,000"
+  expect tab.value("Child credit amount") == "2,000" and tab.value("Band 1 rate") == "3"
+}
+
+test "the rules can be edited and undone while nothing can be saved" {
+  tab = open_editor()
+  enter(tab, "Band 1 rate", "0")
+  tab.set_storage_full(true)
+  tab.click("Remove Child credit")
+  tab.click("Remove Childcare grant")
+  expect tab.value("Take-home pay") == "44,520"
+  tab.click("Undo")
+  expect tab.value("Take-home pay") == "47,520"
 }
 
 test "a half-typed entry doesn't land on another rule when a second tab removes its own" {

@@ -74,3 +74,18 @@ pub view NumberField(
     if unit == :percent { <span aria-hidden="true">"%"</span> }
   </span>
 }
+
+// The page follows this field at each key. If the edit is abandoned, it goes back to how it was, so
+// that a refused "101" doesn't leave "10" behind.
+pub view LiveField(label: Str, number: Int, unit: Unit = :dollars, on.enter: Int) {
+  var before = number
+
+  <NumberField
+    label={label}
+    number={number}
+    unit={unit}
+    on.begin={@before = number}
+    on.preview={on.enter(value)}
+    on.abandon={on.enter(@before)}
+  />
+}

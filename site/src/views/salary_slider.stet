@@ -9,11 +9,11 @@ const key_step = 500 * dollar
 // `held` keeps the axis still during a drag, since it would otherwise follow the salary.
 pub view SalarySlider(salary: Cents, across: Scale, edit held: Scale?, children: view()) {
   var hover: F64? = none
-  var before_drag = pay.entries
+  var before_drag = pay.entries.given
 
   fn grab(pointer: PointerEvent) {
     if pointer.button != 0 { return }
-    @before_drag = pay.entries
+    @before_drag = pay.entries.given
     @held = across
     follow(pointer)
   }
@@ -26,7 +26,7 @@ pub view SalarySlider(salary: Cents, across: Scale, edit held: Scale?, children:
 
   // The browser cancels a touch that turns out to be a scroll, which shouldn't change anything.
   fn cancel() {
-    if @held.take() is not none { pay.set_entries(@before_drag) }
+    if @held.take() is not none { pay.set_given(@before_drag) }
   }
 
   fn nudge(steps: Int) {

@@ -33,6 +33,16 @@ test "a link asks before it replaces someone's own rules" {
   expect tab.value("Take-home pay") == take_home
 }
 
+test "a link asks before it replaces someone's own entries" {
+  link = shared_link()
+  tab = open_tab("/")
+  enter(tab, "Yearly salary", "83,250")
+  tab.visit(link)
+  expect tab.is_visible("Replace your own entries with the link's?")
+  tab.click("Keep mine")
+  expect tab.value("Yearly salary") == "83,250"
+}
+
 test "a link that's cut short changes nothing, and says so" {
   tab = open_tab(shared_link()[..90])
   expect tab.is_visible("That link is damaged, so nothing was changed.")

@@ -43,6 +43,31 @@ test "a link asks before it replaces someone's own entries" {
   expect tab.value("Yearly salary") == "83,250"
 }
 
+test "whatever someone has made their own, a link names it and saves nothing until they agree" {
+  link = shared_link()
+  tab = open_tab("/")
+  tab.click("Edit the rules")
+  (fields, at_stake) = each<(List<Text>, Text)>(
+    (["Yearly salary"], "entries"),
+    (["Take-home pay"], "entries"),
+    (["Pension"], "entries"),
+    (["Children"], "entries"),
+    (["Next raise"], "entries"),
+    (["Health fund rate"], "rules"),
+    (["Rename Health fund", "Pension"], "rules and entries"),
+  )
+  for field in fields {
+    enter(tab, field, if field == "Children" { "4" } else { "100" })
+  }
+
+  saved = ["rules", "entries"].map(key => tab.stored(:local, key))
+  opened = open_tab(link)
+  expect ["rules", "entries"].map(key => tab.stored(:local, key)) == saved
+  expect opened.is_visible("Replace your own {at_stake} with the link's?")
+  opened.click("Replace")
+  expect opened.value("Take-home pay") == "50,440"
+}
+
 test "a link that's cut short changes nothing, and says so" {
   tab = open_tab(shared_link()[..90])
   expect tab.is_visible("That link is damaged, so nothing was changed.")

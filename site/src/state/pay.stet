@@ -43,6 +43,12 @@ pub live salary: Cents? = match @entries.given {
   :take_home(target) => salary_for(@worker, target)
 }
 
+// Whether someone has entries of their own that aren't these, even ones that this tab has missed.
+pub fn would_be_lost_to(others: Entries) -> Bool {
+  @saved.read_again()
+  @entries != (Entries {}) and @entries != others
+}
+
 pub fn set_entries(all: Entries) { @saved.set(all) }
 pub fn set_given(given: Given) { @saved.change(it => it.given = given) }
 pub fn set_salary(cents: Cents) { set_given(:salary(cents)) }

@@ -45,14 +45,16 @@ pub view Toolbar(is_editing: Bool, on.toggle) {
 }
 
 pub view ReplaceDialog() {
-  proposal = adoption.waiting else return
+  question = adoption.waiting else return
 
   <dialog.AlertDialog
     class="confirm"
     aria-labelledby="replace-question"
     on.close={adoption.decline()}
   >
-    <h2 id="replace-question">"Replace your own rules with {proposal.whose}?"</h2>
+    <h2 id="replace-question">
+      "Replace your own {question.at_stake} with {question.proposal.whose}?"
+    </h2>
     <div class="confirm-buttons">
       <button on.click={adoption.decline()}>"Keep mine"</button>
       <button class="danger" on.click={adoption.accept()}>"Replace"</button>

@@ -1,9 +1,17 @@
-import test_tabs { css, open_blank_tab, open_tab }
+import test_tabs { BrowserTab, css, open_blank_tab, open_tab }
 import ./helpers { enter, styles }
 
 with test_tabs
 
 const slider = "Salary on the curves"
+
+fn open_phone() -> BrowserTab {
+  tab = open_blank_tab()
+  tab.add_touch_screen()
+  tab.resize(390, 700)
+  tab.visit("/")
+  tab
+}
 
 test "the verdict says what a raise keeps or costs" {
   tab = open_tab("/")
@@ -57,13 +65,18 @@ test "a drag sets the salary on an axis that holds still, and hovering only read
 }
 
 test "a finger that scrolls past the curves leaves the salary alone" {
-  tab = open_blank_tab()
-  tab.add_touch_screen()
-  tab.resize(390, 700)
-  tab.visit("/")
+  tab = open_phone()
   tab.finger_down(slider, 30.0, 150.0)
   tab.finger_move(slider, 30.0, 20.0)
   tab.finger_up()
+  expect tab.value("Yearly salary") == "59,000"
+}
+
+test "a touch with two fingers that's canceled leaves the salary alone" {
+  tab = open_phone()
+  tab.finger_down(slider, 30.0, 150.0)
+  tab.finger_down(slider, 130.0, 150.0, finger: 2)
+  tab.cancel_touch()
   expect tab.value("Yearly salary") == "59,000"
 }
 
@@ -93,10 +106,7 @@ test "a close-up's axes are right above a million dollars" {
 }
 
 test "a finger on the curves takes over from a salary that was being typed" {
-  tab = open_blank_tab()
-  tab.add_touch_screen()
-  tab.resize(390, 1200)
-  tab.visit("/")
+  tab = open_phone()
   tab.type("Yearly salary", "70000")
   tab.finger_down(slider, 30.0, 150.0)
   tab.finger_move(slider, 60.0, 150.0)

@@ -80,6 +80,27 @@ test "a touch with two fingers that's canceled leaves the salary alone" {
   expect tab.value("Yearly salary") == "59,000"
 }
 
+test "no scroll or pinch on the curves changes the salary, with any number of fingers" {
+  tab = open_phone()
+  (fingers, is_pinch) = each((2, false), (3, false), (2, true), (3, true))
+  for finger in 1..=fingers {
+    tab.finger_down(slider, 80.0 + 30.0 * F64(finger), 150.0, finger: finger)
+  }
+
+  for finger in 1..=fingers {
+    (x, y) = if is_pinch {
+      (130.0 * F64(finger) - 110.0, 150.0)
+    } else {
+      (80.0 + 30.0 * F64(finger), 20.0)
+    }
+
+    tab.finger_move(slider, x, y, finger: finger)
+  }
+
+  for finger in 1..=fingers { tab.finger_up(finger: finger) }
+  expect tab.value("Yearly salary") == "59,000"
+}
+
 test "the arrow keys move the salary, and stop at zero" {
   tab = open_tab("/")
   tab.press_in(slider, "right")

@@ -12,7 +12,8 @@ pub view SalarySlider(salary: Cents, across: Scale, edit held: Scale?, children:
   var before_drag = pay.entries.given
 
   fn grab(pointer: PointerEvent) {
-    if pointer.button != 0 { return }
+    // A second finger is part of the same touch.
+    if pointer.button != 0 or @held is not none { return }
     @before_drag = pay.entries.given
     @held = across
     follow(pointer)
@@ -24,7 +25,7 @@ pub view SalarySlider(salary: Cents, across: Scale, edit held: Scale?, children:
     if @held is some(axis) { pay.set_salary(axis.value_near(fraction)) }
   }
 
-  // The browser cancels a touch that turns out to be a scroll, which shouldn't change anything.
+  // The browser cancels a touch that turns out to scroll or zoom, which shouldn't change anything.
   fn cancel() {
     if @held.take() is not none { pay.set_given(@before_drag) }
   }

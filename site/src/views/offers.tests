@@ -54,3 +54,11 @@ test "two tabs add to the same list" {
   second.click(keep)
   expect first.texts(css("#offers td b")) == ["$50,120.00", "$49,440.00"]
 }
+
+test "an offer can be kept straight after typing a raise" {
+  tab = open_tab("/")
+  tab.resize(390, 2600)
+  tab.type("Next raise", "100")
+  tab.click(keep)
+  expect tab.is_visible("Rename Offer 1")
+}

@@ -67,6 +67,20 @@ test "under full-size rules, all that stops is listed and flagged, however far o
   expect tab.count(css("#cutoff-list li")) == lost.size
 }
 
+test "each entry applies as it's typed, so leaving it moves nothing, and Escape takes it back" {
+  tab = open_tab("/")
+  fields = ["Yearly salary", "Pension", "Take-home pay", "Next raise"]
+  expect tab.count(css("main [inputmode]")) == fields.size
+
+  before = tab.texts(css("main"))
+  tab.type(fields[each(0..fields.size)], "100")
+  typed = tab.texts(css("main"))
+  expect typed != before
+  (ending, expected) = each(("tab", typed), ("escape", before))
+  tab.press(ending)
+  expect tab.texts(css("main")) == expected
+}
+
 type Use = click(button: Text) | fill(field: Text, ending: Text)
 
 test "no control saves over work that its tab hasn't heard of" {

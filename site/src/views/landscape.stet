@@ -5,7 +5,7 @@ import ../notation { dollars, percentage, short_dollars }
 import ../rules/money { Cents, full_rate, max_cents }
 import ../rules/raises { kept_of, least_raise, most_raise, share_kept }
 import ../state/pay
-import ./number_field { NumberField }
+import ./number_field { LiveField }
 import ./plot { Plot, height_parts }
 import ./salary_slider { SalarySlider }
 import ./standing { Standing }
@@ -57,7 +57,7 @@ view Verdict(salary: Cents) {
 
   <div class="verdict">
     <span>"A raise of"</span>
-    <NumberField
+    <LiveField
       label="Next raise"
       number={@raise}
       least={least_raise}

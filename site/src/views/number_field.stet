@@ -77,13 +77,15 @@ pub view NumberField(
 
 // The page follows this field at each key. If the edit is abandoned, it goes back to how it was, so
 // that a refused "101" doesn't leave "10" behind.
-pub view LiveField(label: Str, number: Int, unit: Unit = :dollars, on.enter: Int) {
+pub view LiveField(label: Str, number: Int, unit: Unit = :dollars, least: Int = 0, most: Int = max_cents, on.enter: Int) {
   var before = number
 
   <NumberField
     label={label}
     number={number}
     unit={unit}
+    least={least}
+    most={most}
     on.begin={@before = number}
     on.preview={on.enter(value)}
     on.abandon={on.enter(@before)}

@@ -167,3 +167,12 @@ test "rates that add up to over 100% make a trap with no end" {
     "You're up to $600 worse off, because the rates add up to over 100%.",
   ]
 }
+
+test "in a narrow window, the rules don't hide the field that Tab goes to" {
+  tab = open_editor()
+  tab.resize(800, 700)
+  tab.focus("Take-home pay")
+  for _ in 0..3 { tab.press("tab") }
+  expect tab.is_focused("Next raise")
+  expect not tab.bounding_box("Next raise").overlaps(tab.bounding_box(css("#editor")))
+}

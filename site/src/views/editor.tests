@@ -176,3 +176,16 @@ test "in a narrow window, the rules don't hide the field that Tab goes to" {
   expect tab.is_focused("Next raise")
   expect not tab.bounding_box("Next raise").overlaps(tab.bounding_box(css("#editor")))
 }
+
+test "the middle of every control that Tab reaches is clear of the rules, at any width" {
+  set_time_limit(2m)
+  tab = open_editor()
+  tab.resize(each(390, 890, 900), 700)
+  tab.focus("Yearly salary")
+  rules = tab.bounding_box(css("#editor"))
+  while not tab.is_focused("Keep this salary as an offer") {
+    tab.press("tab")
+    control = tab.bounding_box(css("main :focus"))
+    expect control.x + control.width / 2.0 < rules.x or control.y + control.height / 2.0 < rules.y
+  }
+}

@@ -21,6 +21,11 @@ h1, h2 { font-family: var(--font-heading); letter-spacing: -0.01em }
 h2 { font-size: 1.3rem }
 p, h1, h2, h3 { margin: 0 }
 
+/* The rules cover the lower half of a narrow window, so the focus is scrolled to above them. */
+@media (width < 56rem) {
+  html:has(#editor) { scroll-padding-bottom: 55dvh }
+}
+
 .card { display: grid; gap: 0.9rem; align-content: start; grid-template-columns: minmax(0, 1fr) }
 .card > header { margin: 0; display: flex; flex-wrap: wrap; gap: 0.5rem 1rem; align-items: center; justify-content: space-between }
 .note { color: var(--muted-foreground); font-size: 0.82rem }

@@ -62,3 +62,13 @@ test "an offer can be kept straight after typing a raise" {
   tab.click(keep)
   expect tab.is_visible("Rename Offer 1")
 }
+
+test "a saved list that would hand out an id twice is set aside" {
+  damaged = `{"offers":[{"id":1,"name":"Bakery","salary":100,"pension_rate":0}]}`
+  tab = open_tab("/")
+  tab.store(:local, "offers", damaged)
+  tab.click(keep)
+  enter(tab, "Rename Offer 1", "Dairy")
+  expect tab.count("Rename Dairy") == 1
+  expect tab.stored(:local, "offers.unread") == damaged
+}

@@ -77,7 +77,14 @@ pub view NumberField(
 
 // The page follows this field at each key. If the edit is abandoned, it goes back to how it was, so
 // that a refused "101" doesn't leave "10" behind.
-pub view LiveField(label: Str, number: Int, unit: Unit = :dollars, least: Int = 0, most: Int = max_cents, on.enter: Int) {
+pub view LiveField(
+  label: Str,
+  number: Int,
+  unit: Unit = :dollars,
+  least: Int = 0,
+  most: Int = max_cents,
+  on.enter: Int,
+) {
   var before = number
 
   <NumberField

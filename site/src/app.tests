@@ -92,7 +92,7 @@ test "no control saves over work that its tab hasn't heard of" {
 
   var rules = Country.cliffland.system()
   rules.contributions[0].name = "Their fund"
-  var offers = Shortlist {}
+  var offers = Shortlist()
   offers.add(62_500_00, 500)
   offers.add(70_000_00, 0)
   offers.rename(2, "Their offer")

@@ -5,15 +5,17 @@ import ./money { Cents, Rate }
 import ./payslip { Worker }
 
 pub data Offer { id: Int, name: Text, salary: Cents, pension_rate: Rate }
-pub data Shortlist { offers: List<Offer> = [], last_id: Int = 0 }
+
+pub type Shortlist { pub readonly offers: List<Offer> = [], last_id: Int = 0 }
+  // No two offers share an id, so renaming or removing one never touches another.
+  // allow(slow-guard): offers are kept one at a time by hand, and links have none.
+  claim every at, offer in @offers {
+    offer.id <= @last_id and (every earlier in 0..at { @offers[earlier].id != offer.id })
+  }
+
 pub Shortlist is Json
 
-// No two offers share an id, so renaming or removing one never touches another.
-spec fn has_own_ids(list: Shortlist) -> Bool {
-  every at, offer in list.offers {
-    offer.id <= list.last_id and (every earlier in 0..at { list.offers[earlier].id != offer.id })
-  }
-}
+pub fn Shortlist.new() -> Shortlist { Shortlist {} }
 
 pub fn Shortlist.has(self, salary: Cents, pension_rate: Rate) -> Bool {
   @offers.any(offer => offer.salary == salary and offer.pension_rate == pension_rate)
@@ -27,7 +29,6 @@ pub fn Shortlist.add(edit self, salary: Cents, pension_rate: Rate) {
   claim @offers.size == old @offers.size + (if is_new { 1 } else { 0 })
   claim @offers[..old @offers.size] == old @offers
   claim any offer in @offers { (offer.salary, offer.pension_rate) == (salary, pension_rate) }
-  claim if has_own_ids(old self) { has_own_ids(self) }
 
   if @has(salary, pension_rate) { return }
   @last_id += 1
@@ -40,8 +41,6 @@ pub fn Shortlist.rename(edit self, id: Int, name: Str) {
     @offers[at] == (if was.id == id { Offer { ..was, name } } else { was })
   }
 
-  claim if has_own_ids(old self) { has_own_ids(self) }
-
   for edit offer in @offers {
     if offer.id == id { offer.name = name }
   }
@@ -49,7 +48,6 @@ pub fn Shortlist.rename(edit self, id: Int, name: Str) {
 
 pub fn Shortlist.remove(edit self, id: Int) {
   claim @offers == (old @offers).filter(offer => offer.id != id)
-  claim if has_own_ids(old self) { has_own_ids(self) }
 
   @offers.retain(offer => offer.id != id)
 }

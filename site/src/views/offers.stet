@@ -7,7 +7,7 @@ import ../rules/shortlist { Outcome, Shortlist }
 import ../state/pay
 import ./rule_fields { NameField, RemoveButton }
 
-live saved = storage.slot("offers", Shortlist {})
+live saved = storage.slot("offers", Shortlist())
 
 fn keep_offer() {
   salary = pay.salary else return

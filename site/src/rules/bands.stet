@@ -73,10 +73,19 @@ pub proof fn tax_keeps_pace(schedule: Schedule, less: Cents, more: Cents) {
   }
 }
 
+// A band's start and rate are what someone sets, while its top follows from the next one's start.
+spec fn is_set_alike(one: Band, other: Band) -> Bool {
+  one.from == other.from and one.rate == other.rate
+}
+
 // Each edit below returns false, and changes nothing, if the bands would no longer fit together.
 
 pub fn Schedule.add_top(edit self, from: Cents, rate: Rate) -> ignorable Bool {
+  spec last = old @bands.size - 1
+  claim result == (last + 1 < max_bands and (old @bands)[last].from < from < max_cents)
   claim if result { @top() == Band { from, to: max_cents, rate } } else { self == old self }
+  claim if result { @bands.size == last + 2 }
+  claim every i, was in old @bands { is_set_alike(@bands[i], was) }
 
   top = @top()
   if @bands.size == max_bands or not top.from < from < top.to { return false }
@@ -87,7 +96,13 @@ pub fn Schedule.add_top(edit self, from: Cents, rate: Rate) -> ignorable Bool {
 
 // The band below grows to take the removed one's place.
 pub fn Schedule.remove(edit self, at: Int) -> ignorable Bool {
+  claim result == (1 <= at < old @bands.size)
   claim if result { @bands.size == old @bands.size - 1 } else { self == old self }
+  claim if result {
+    every i, band in @bands {
+      is_set_alike(band, (old @bands)[if i < at { i } else { i + 1 }])
+    }
+  }
 
   if not 1 <= at < @bands.size { return false }
   removed = @bands.remove(at)
@@ -96,7 +111,13 @@ pub fn Schedule.remove(edit self, at: Int) -> ignorable Bool {
 }
 
 pub fn Schedule.move_start(edit self, at: Int, from: Cents) -> ignorable Bool {
+  spec before = old @bands
+  claim result == (1 <= at < before.size and before[at - 1].from < from < before[at].to)
   claim if result { @bands[at].from == from } else { self == old self }
+  claim @bands.size == before.size
+  claim every i, was in before {
+    @bands[i].rate == was.rate and (i == at or @bands[i].from == was.from)
+  }
 
   if not (1 <= at < @bands.size and @bands[at - 1].from < from < @bands[at].to) { return false }
   @bands[at - 1] = Band { ..@bands[at - 1], to: from }
@@ -105,7 +126,8 @@ pub fn Schedule.move_start(edit self, at: Int, from: Cents) -> ignorable Bool {
 }
 
 pub fn Schedule.set_rate(edit self, at: Int, rate: Rate) -> ignorable Bool {
-  claim if result { @bands[at].rate == rate } else { self == old self }
+  claim result == (0 <= at < old @bands.size)
+  claim if result { @bands[at] == Band { ..(old @bands)[at], rate } } else { self == old self }
   claim every i in 0..@bands.size { i == at or @bands[i] == (old @bands)[i] }
 
   if not 0 <= at < @bands.size { return false }

@@ -32,6 +32,18 @@ pub fn effects_of(worker: Worker, salary: Cents, raised: Cents) -> List<Effect> 
   claim never panics
   claim worker.take_home(salary) + (raised - salary) + net(result) == worker.take_home(raised)
 
+  // Each line that changes is there, under its own name and with its own change.
+  spec was = worker.payslip(salary)
+  claim every at, line in worker.payslip(raised).deductions {
+    change = was.deductions[at].amount - line.amount
+    change == 0 or result.has(Effect { source: line.source, change })
+  }
+
+  claim every at, line in worker.payslip(raised).credits {
+    change = line.amount - was.credits[at].amount
+    change == 0 or result.has(Effect { source: line.source, change })
+  }
+
   (before, after) = (worker.payslip(salary), worker.payslip(raised))
   var effects = List<Effect>()
   for at, line in after.deductions {
@@ -45,6 +57,11 @@ pub fn effects_of(worker: Worker, salary: Cents, raised: Cents) -> List<Effect> 
     invariant net(effects) == deducted + total(after.credits[..at]) - total(before.credits[..at])
 
     effects.push(Effect { source: line.source, change: line.amount - before.credits[at].amount })
+  }
+
+  prove every at, line in after.deductions {
+    effects[at]
+      == Effect { source: line.source, change: before.deductions[at].amount - line.amount }
   }
 
   effects.filter(effect => effect.change != 0)

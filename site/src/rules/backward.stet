@@ -73,8 +73,9 @@ fn salary_between(worker: Worker, target: Cents, from: Cents, to: Cents) -> Cent
   // This adds the shortfall to the salary until there's none left. Nobody keeps more than the whole
   // of a raise, so it can never step over an answer.
   while salary <= to {
-    invariant salary > from and salary % dollar == 0
+    // No salary that has been passed over was an answer.
     invariant dollars_fall_short(worker, target, below: salary)
+    invariant salary > from and salary % dollar == 0
 
     shortfall = target - worker.take_home(salary)
     if shortfall <= 0 {
@@ -91,7 +92,6 @@ fn salary_between(worker: Worker, target: Cents, from: Cents, to: Cents) -> Cent
     salary += shortfall.ceil_div(dollar) * dollar
   }
 
-  proof cents_fall_short(worker, target, from, to)
   if worker.take_home(to) >= target { to } else { none }
 }
 

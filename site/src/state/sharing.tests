@@ -68,6 +68,16 @@ test "whatever someone has made their own, a link names it and saves nothing unt
   expect opened.value("Take-home pay") == "50,440"
 }
 
+test "a link that has already been sent still opens" {
+  sent = `{"rules":{"allowances":[],"schedule":{"bands":[{"from":0,"to":200000000,"rate":2500}]},`
+    + `"contributions":[{"name":"Fund","band":{"from":0,"to":1000000,"rate":100}}],`
+    + `"credits":[{"name":"Crèche???","amount":50000,"is_per_child":true,"withdrawal":"stops",`
+    + `"limit":5000000,"fade_rate":2000}]},`
+    + `"entries":{"given":{"take_home":3140000},"pension_rate":0,"children":3,"raise":250000}}`
+  tab = open_tab("/#{codec.base64_url(sent)}")
+  expect tab.value("Yearly salary") == "40,000" and tab.is_visible("Crèche??? stops")
+}
+
 test "a link that's cut short changes nothing, and says so" {
   tab = open_tab(shared_link()[..90])
   expect tab.is_visible("That link is damaged, so nothing was changed.")

@@ -14,6 +14,14 @@ test "salary, pension and children each change the take-home pay as they're type
   expect tab.value("Take-home pay") == "44,980"
 }
 
+test "the whole salary can go to the pension, and take-home pay below zero is shown as it is" {
+  tab = open_tab("/")
+  tab.type("Children", "0")
+  tab.type("Pension", "100")
+  expect tab.value("Take-home pay") == "−1,720"
+  expect tab.texts(css("#waterfall .amount")).last() == "−$1,720.00"
+}
+
 test "a target finds a salary, which reaches it when it's run forward" {
   tab = open_tab("/")
   tab.type("Take-home pay", "50,000")

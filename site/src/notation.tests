@@ -17,8 +17,40 @@ test "what's unclear isn't read" {
   expect Unit.percent.read(each("5k", "$5", "7,5")) is none
 }
 
+test "commas change nothing if three whole digits follow them all, and are otherwise refused" {
+  (plain, whole_digits, cents) = each(
+    ("12", 2, 12_00),
+    ("1234567", 7, 1_234_567_00),
+    ("1234.56", 4, 1234_56),
+    ("1234k", 4, 1_234_000_00),
+    ("1234.5678k", 4, 1_234_567_80),
+    (".12345k", 0, 123_45),
+  )
+  comma = each(",", ",,")
+
+  // Each bit of `choice` puts commas in one of the gaps.
+  for choice in 0..2.pow(plain.size + 1) {
+    var typed = "", is_clear = true
+    for gap in 0..=plain.size {
+      if (choice >> gap) % 2 == 1 {
+        typed.add(comma)
+        if gap > whole_digits - 3 { is_clear = false }
+      }
+
+      if gap < plain.size { typed.add(plain[gap..gap + 1]) }
+    }
+
+    expect (typed, Unit.dollars.read(typed)) == (typed, if is_clear { some(cents) } else { none })
+  }
+}
+
 test "what a field shows reads back the same" (unit: Unit, number: u32) {
   expect unit.read(unit.digits(number)) == Int(number)
+}
+
+test "an amount of any length reads back the same, with or without cents" {
+  cents = 10.pow(each(2..=8)) + each(-100, -1, 0, 1, 50)
+  expect Unit.dollars.read(Unit.dollars.digits(cents)) == cents
 }
 
 type Zeros = Int where 0 <= it <= 7

@@ -44,17 +44,24 @@ fn minus(number: Int) -> Str {
   if number < 0 { "−" } else { "" }
 }
 
-// Reads "$52,000.50", "52.5k" or "7.25%", and never rounds. An amount's commas can be anywhere,
-// since adding or deleting a digit in a field leaves them out of place.
+// Reads "$52,000.50", "52.5k" or "7.25%", and never rounds.
 pub fn Unit.read(self, typed: Str) -> Int? {
   text = typed.trim().lower_ascii()
   if self == :percent {
     return read_scaled(text.strip_suffix("%") else text, places: 2)
   }
 
+  if has_unclear_comma(text) { return none }
   amount = (text.strip_prefix("$") else text).replace(",", "")
   if amount.strip_suffix("k") is some(thousands) { return read_scaled(thousands, places: 5) }
   read_scaled(amount, places: 2)
+}
+
+// Whether an amount has a comma that can't be for thousands, and may have been meant as a point.
+// Only the last is judged, and loosely, since adding a digit in a field leaves commas out of place.
+pub fn has_unclear_comma(amount: Str) -> Bool {
+  (before, some(after)) = amount.cut_last(',') else return false
+  before.has('.') or after.size < 3 or not after.bytes[..3].all(byte => byte.is_digit())
 }
 
 // Returns the number times ten to the power of `places`, if that's whole.

@@ -7,12 +7,13 @@ test "amounts and rates are written as people write them" {
 }
 
 test "an amount can be typed in several ways" {
-  expect Unit.dollars.read(each("52500", " $52,500.00 ", "52.5K", "52500.", "525,00")) == 52_500_00
+  expect Unit.dollars.read(each("52500", " $52,500.00 ", "52.5K", "52500.", "5,2500")) == 52_500_00
   expect Unit.percent.read(each("0.5", ".5%", "0.50 %")) == 50
 }
 
 test "what's unclear isn't read" {
   expect Unit.dollars.read(each("", ".", "k", "-5", "1.005", "1.2.3", "5%", "ten")) is none
+  expect Unit.dollars.read(each("525,00", "4000,50", "1.000,50", "4,5€")) is none
   expect Unit.dollars.read("9".repeat(30)) is none
   expect Unit.percent.read(each("5k", "$5", "7,5")) is none
 }

@@ -1,5 +1,5 @@
 import widgets/toasts
-import ../notation { Unit }
+import ../notation { Unit, has_unclear_comma }
 import ../rules/money { full_rate, max_cents }
 
 // A field for an amount or a rate, which only ever sends a number that's within its limits. An edit
@@ -53,8 +53,16 @@ pub view NumberField(
     if accepted(text) is some(entered) { return on.enter(entered) }
     on.abandon()
     if text.is_blank() { return }
+    toasts.show("“{text}” wasn't used. {why_refused(text)}")
+  }
+
+  fn why_refused(text: Str) -> Text {
+    if unit == :dollars and has_unclear_comma(text) {
+      return "Commas are for thousands, and cents take a point."
+    }
+
     limits = "from {unit.write(least)} to {unit.write(@highest)}"
-    toasts.show("“{text}” wasn't used. {label} takes a number {limits}, with up to two decimals.")
+    "{label} takes a number {limits}, with up to two decimals."
   }
 
   <span class="input">

@@ -14,6 +14,13 @@ fn with_two_offers() -> BrowserTab {
   tab
 }
 
+fn names(tab: BrowserTab) -> List<Text> {
+  List.filled_by(
+    tab.count(css("#offers .name")),
+    row => tab.value(css("#offers tr[aria-rowindex='{row + 2}'] .name")),
+  )
+}
+
 test "the higher offer can take home less, and that depends on the children" {
   tab = with_two_offers()
   expect tab.texts(css("#offers td b")) == ["$50,120.00", "$48,800.00"]
@@ -71,4 +78,30 @@ test "a saved list that would hand out an id twice is set aside" {
   enter(tab, "Rename Offer 1", "Dairy")
   expect tab.count("Rename Dairy") == 1
   expect tab.stored(:local, "offers.unread") == damaged
+}
+
+test "Undo puts a removed offer back in its place and saves it, and reverses nothing else" {
+  tab = open_tab("/")
+  for salary in ["59000", "63000", "100000"] {
+    tab.type("Yearly salary", salary)
+    tab.click(keep)
+  }
+
+  enter(tab, "Rename Offer 2", "Harbor")
+  tab.click("Remove Harbor")
+  expect names(tab) == ["Offer 1", "Offer 3"] and tab.is_visible("“Harbor” was removed.")
+  enter(tab, "Rename Offer 1", "Mill")
+  tab.click("Undo")
+  for is_reloaded in [false, true] {
+    if is_reloaded { tab.reload() }
+    expect names(tab) == ["Mill", "Harbor", "Offer 3"]
+    expect tab.texts(css("#offers td b")) == ["$50,120.00", "$48,670.00", "$66,200.00"]
+  }
+}
+
+test "Undo adds nothing if the same salary and pension have been kept since, and says so" {
+  tab = open_tab("/")
+  for button in [keep, "Remove Offer 1", keep, "Undo"] { tab.click(button) }
+  expect names(tab) == ["Offer 2"]
+  expect tab.is_visible("“Offer 1” wasn't put back. Another offer has its salary and pension.")
 }

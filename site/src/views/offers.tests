@@ -1,4 +1,4 @@
-import test_tabs { BrowserTab, css, open_tab }
+import test_tabs { BrowserTab, css, in_row, open_tab, wait }
 import ./helpers { enter }
 
 with test_tabs
@@ -104,4 +104,56 @@ test "Undo adds nothing if the same salary and pension have been kept since, and
   for button in [keep, "Remove Offer 1", keep, "Undo"] { tab.click(button) }
   expect names(tab) == ["Offer 2"]
   expect tab.is_visible("“Offer 1” wasn't put back. Another offer has its salary and pension.")
+}
+
+test "whichever offers are removed, undoing that in any order leaves what's saved as it was" {
+  set_time_limit(3m)
+  tab = with_two_offers()
+  tab.type("Pension", "7")
+  tab.click(keep)
+  enter(tab, "Rename Offer 2", "Harbor")
+  (before, all) = (tab.stored(:local, "offers"), names(tab))
+  for first in all {
+    for second in all.filter(name => name != first) {
+      for undone in [[1, 1], [2, 1]] {
+        for name in [first, second] { tab.press_in("Remove {name}", "enter") }
+        expect names(tab).size == 1
+        for toast in undone {
+          tab.click(css(":nth-child({toast} of .toast) button", text: "Undo"))
+        }
+
+        expect tab.stored(:local, "offers") == before
+      }
+    }
+  }
+}
+
+test "an offer can be put back by keyboard alone, however long that takes" {
+  tab = open_tab("/")
+  tab.click(keep)
+  tab.press_in("Remove Offer 1", "enter")
+  wait(10m)
+  for key in each("tab tab enter", "f8 enter").words() { tab.press(key) }
+  expect names(tab) == ["Offer 1"]
+}
+
+test "Undo keeps what other tabs have done, even if this one hasn't heard of it" {
+  tab = with_two_offers()
+  both = tab.stored(:local, "offers") else panic("no offers were saved")
+  tab.store(:local, "offers", both.replace("Offer 1", "Bakery"), is_heard: false)
+  tab.click("Remove Offer 1")
+  left = tab.stored(:local, "offers") else panic("no offers were saved")
+  tab.store(:local, "offers", left.replace("Offer 2", "Dairy"), is_heard: false)
+  tab.click("Undo")
+  expect names(tab) == ["Bakery", "Dairy"]
+}
+
+test "the Undos that are waiting don't keep the last offer covered" {
+  tab = with_two_offers()
+  tab.resize(each(390, 1360), 800)
+  tab.type("Pension", "7")
+  for button in [keep, "Remove Offer 1", "Remove Offer 2"] { tab.click(button) }
+  tab.scroll_by(css("html"), 0.0, 5000.0)
+  offers = tab.bounding_box(css("#offers"))
+  expect tab.bounding_boxes(css(".toast")).map(toast => toast.overlaps(offers)) == [false, false]
 }

@@ -46,10 +46,61 @@ pub fn Shortlist.rename(edit self, id: Int, name: Str) {
   }
 }
 
-pub fn Shortlist.remove(edit self, id: Int) {
-  claim @offers == (old @offers).filter(offer => offer.id != id)
+// An offer that was removed, and those that stood on each side of it. Ids alone wouldn't do, since
+// a saved list is read even if it isn't in their order.
+pub data Removal { offer: Offer, before: List<Offer>, after: List<Offer> }
 
-  @offers.retain(offer => offer.id != id)
+pub fn Shortlist.remove(edit self, id: Int) -> Removal? {
+  claim @offers == (old @offers).filter(offer => offer.id != id)
+  claim result?.offer == (old @offers).first_where(offer => offer.id == id)
+
+  at = try @offers.find_where(offer => offer.id == id)
+  removed = @offers.remove(at)
+  Removal { offer: removed, before: @offers[..at], after: @offers[at..] }
+}
+
+// An offer that wasn't in the list at the time is placed by its id, since those count upward.
+fn Removal.goes_before(self, other: Offer) -> Bool {
+  if @before.any(it => it.id == other.id) { return false }
+  @after.any(it => it.id == other.id) or other.id > @offer.id
+}
+
+// Whether the other offer has the same salary and pension, and has been kept since the removal.
+fn Removal.is_replaced_by(self, other: Offer) -> Bool {
+  (other.salary, other.pension_rate) == (@offer.salary, @offer.pension_rate)
+    and not @before.has(other)
+    and not @after.has(other)
+}
+
+// Returns false if the offer has been replaced.
+pub fn Shortlist.put_back(edit self, removal: Removal) -> Bool {
+  claim result == (every other in old @offers { not removal.is_replaced_by(other) })
+  claim result or identical(self, old self)
+  claim if result {
+    any at, offer in @offers {
+      offer == (Offer { ..removal.offer, id: offer.id }) and @offers.without(at) == old @offers
+    }
+  }
+
+  if @offers.any(other => removal.is_replaced_by(other)) { return false }
+
+  // Ids start again if the browser's storage is cleared, so this one may have been handed out.
+  var restored = copy removal.offer
+  if @offers.any(other => other.id == restored.id) { restored.id = @last_id + 1 }
+  @last_id = max(@last_id, restored.id)
+  place = @offers.find_where(other => removal.goes_before(other)) else @offers.size
+  @offers.insert(place, restored)
+  true
+}
+
+pub proof fn undoing_at_once_changes_nothing(list: Shortlist, id: Int) {
+  claim identical(removed_and_put_back(list, id), list)
+}
+
+spec fn removed_and_put_back(list: Shortlist, id: Int) -> Shortlist {
+  var edited = list
+  if edited.remove(id) is some(removal) { _ = edited.put_back(removal) }
+  edited
 }
 
 // `behind` is how much less the offer takes home than the best one does.

@@ -10,3 +10,51 @@ test "a saved list is read just if no id can come twice" (ids: List<SmallId>, la
   is_sound = Set.of(ids).size == ids.size and ids.all(id => id <= last_id)
   expect if is_sound { found?.offers == offers } else { found is none }
 }
+
+type Use = keep(salary: SmallId) | rename(SmallId) | remove(SmallId) | undo(SmallId)
+
+test "offers come and go as if each kept its row, and Remove only hid it" (uses: [Use; 30]) {
+  var list = Shortlist(), removals = List<Removal>()
+  var rows = List<Offer>(), hidden = Set<Int>()
+  for step, use in uses {
+    shown = rows.filter(row => not hidden.has(row.id))
+    match use {
+      :keep(salary) => {
+        list.add(salary, 0)
+        id = rows.size + 1
+        if shown.all(row => row.salary != salary) {
+          rows.push(Offer { id, name: "Offer {id}", salary, pension_rate: 0 })
+        }
+      }
+      :rename(pick) if not shown.is_empty() => {
+        id = shown[pick % shown.size].id
+        list.rename(id, "Name {step}")
+        rows[id - 1].name = "Name {step}"
+      }
+      :remove(pick) if not shown.is_empty() => {
+        id = shown[pick % shown.size].id
+        removals.push(list.remove(id) else panic("nothing was removed"))
+        hidden.add(id)
+      }
+      :undo(pick) if not removals.is_empty() => {
+        removal = removals.remove(pick % removals.size)
+        is_free = shown.all(row => row.salary != removal.offer.salary)
+        expect list.put_back(removal) == is_free
+        if is_free { hidden.swap_remove(removal.offer.id) }
+      }
+      else => continue
+    }
+
+    expect list.offers == rows.filter(row => not hidden.has(row.id))
+  }
+}
+
+test "an offer is put back even if the list has started afresh, and its id has been taken" {
+  var list = Shortlist()
+  list.add(100, 0)
+  removal = list.remove(1) else panic("nothing was removed")
+  list = Shortlist()
+  list.add(100, 500)
+  expect list.put_back(removal)
+  expect list.offers.map(offer => (offer.id, offer.pension_rate)) == [(1, 500), (2, 0)]
+}

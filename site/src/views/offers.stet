@@ -2,6 +2,7 @@
 import icons { Icon }
 import storage
 import extra/data_table
+import widgets/toasts
 import ../notation { exact_dollars, percentage, signed_dollars }
 import ../rules/shortlist { Outcome, Shortlist }
 import ../state/pay
@@ -9,10 +10,28 @@ import ./rule_fields { NameField, RemoveButton }
 
 live saved = storage.slot("offers", Shortlist())
 
+// Each waiting Undo has a toast, which would cover the last offers if no room were left below them.
+var waiting_undos = 0
+const toast_pixels = 50
+
 fn keep_offer() {
   salary = pay.salary else return
   pension_rate = pay.entries.pension_rate
   @saved.change(it => it.add(salary, pension_rate))
+}
+
+// Each removal has its own Undo, which waits until it's used or dismissed.
+action remove_offer(id: Int) {
+  overlap if running
+
+  removal = @saved.change(it => it.remove(id)) else return
+  name = "“{removal.offer.name}”"
+  @waiting_undos += 1
+  is_undone = await toasts.show_with_button("{name} was removed.", "Undo", duration: 0s)
+  @waiting_undos -= 1
+  if is_undone and not @saved.change(it => it.put_back(removal)) {
+    toasts.show("{name} wasn't put back. Another offer has its salary and pension.")
+  }
 }
 
 fn show(outcome: Outcome) {
@@ -35,7 +54,12 @@ pub view Offers() {
   live table =
     data_table.table(@outcomes, outcome => "{outcome.offer.id}", @columns, is_paged: false)
 
-  <section class="card" id="offers" tabindex="-1">
+  <section
+    class="card"
+    id="offers"
+    tabindex="-1"
+    style.margin-bottom="{@waiting_undos * toast_pixels}px"
+  >
     <header>
       <h2>"Weigh your offers"</h2>
       <button disabled={not @can_keep} on.click={keep_offer()}>
@@ -72,7 +96,7 @@ view Cell(outcome: Outcome, field: Str) {
       <button class="small ghost" aria-label="Show {offer.name}" on.click={show(outcome)}>
         "Show"
       </button>
-      <RemoveButton name={offer.name} on.remove={@saved.change(it => it.remove(offer.id))}/>
+      <RemoveButton name={offer.name} on.remove={remove_offer(offer.id)}/>
     }
   }
 }

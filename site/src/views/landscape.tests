@@ -1,4 +1,7 @@
+import json
 import test_tabs { BrowserTab, css, open_blank_tab, open_tab }
+import ../rules/countries { Country }
+import ../rules/reliefs { Relief }
 import ./helpers { enter, styles }
 
 with test_tabs
@@ -136,4 +139,34 @@ test "a finger on the curves takes over from a salary that was being typed" {
   expect tab.value("Yearly salary") == "30,500"
   tab.press("tab")
   expect tab.value("Yearly salary") == "30,500"
+}
+
+fn stopping(name: Str, limit: Cents) -> Relief {
+  Relief { name, amount: 500_00, withdrawal: :stops, limit }
+}
+
+fn expect_clear_labels(tab: BrowserTab) {
+  labels = tab.bounding_boxes(css(".cutoff span, #take-home-plot h3"))
+  plot = tab.bounding_box(css("#take-home-plot"))
+  for at, label in labels {
+    expect labels[..at].filter(other => other.overlaps(label)).is_empty()
+    expect label.y >= plot.y and plot.x <= label.x <= plot.x + plot.width - label.width + 1.0
+  }
+}
+
+test "nine close cutoffs are all named or counted, and no label covers another" {
+  var rules = Country.cliffland.system()
+  rules.credits = List.filled_by(8, at => stopping("Credit {at + 1}", 50_000_00 + at * 500_00))
+  rules.allowances[0].withdrawal = :stops
+  rules.allowances[0].limit = 54_000_00
+  tab = open_tab("/")
+  tab.resize(each(1360, 390), 800)
+  tab.store(:local, "rules", json.encode(rules))
+  tab.type("Pension", "0")
+  expect tab.count(css("#cutoff-list li")) == 9 and tab.value("Take-home pay") == "40,680"
+  expect_clear_labels(tab)
+  expect tab.texts(css(".cutoff span")) == [
+    "2 cutoffs", "Credit 3 stops", "Credit 4 stops", "Credit 5 stops", "Credit 6 stops",
+    "Credit 7 stops", "Credit 8 stops", "Personal allowance stops",
+  ]
 }

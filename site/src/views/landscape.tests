@@ -170,3 +170,39 @@ test "nine close cutoffs are all named or counted, and no label covers another" 
     "Credit 7 stops", "Credit 8 stops", "Personal allowance stops",
   ]
 }
+
+test "any number of cutoffs each have a line, and a label in the clear that names or counts them" {
+  set_time_limit(5m)
+  tab = open_tab("/")
+  (width, zoom, highest) =
+    each((1360, "Overview", max_cents), (390, "Overview", max_cents), (390, "Close-up", 75_000_00))
+  tab.resize(width, 800)
+  tab.type("Pension", "0")
+  tab.click(zoom)
+  for count in 1..=16 {
+    gap = [2500_00, 0, 1, 90_000_00][count % 4]
+    reliefs =
+      List.filled_by(count, at => stopping("{"W".repeat(at % 3 * 19)}{at}", 50_000_00 + at * gap))
+    var rules = Country.cliffland.system()
+    rules.credits = reliefs[..min(count, 8)]
+    rules.allowances = reliefs[min(count, 8)..]
+    tab.store(:local, "rules", json.encode(rules))
+    expect_clear_labels(tab)
+
+    in_range = reliefs.count(relief => relief.limit <= highest)
+    lines = tab.texts(css("#take-home-plot .cutoff"))
+    expect lines.size == in_range and tab.count(css("#kept-plot .cutoff")) == in_range
+    expect tab.count(css("#cutoff-list li")) == count
+
+    var marked = 0
+    for at, label in lines {
+      if label.is_empty() { continue }
+      expect at == marked
+      counted = label.strip_suffix(" cutoffs")?.to_int()
+      expect counted is not none or label == "{reliefs[at].name} stops"
+      marked += counted else 1
+    }
+
+    expect marked == in_range
+  }
+}

@@ -1,5 +1,6 @@
 // The two curves, with the traps and cutoffs marked on them.
 import ../charts/curves { Point, close_up, kept_curve, overview, take_home_curve }
+import ../charts/flags { flags_for }
 import ../charts/scale { Scale }
 import ../notation { dollars, percentage, short_dollars }
 import ../rules/money { Cents, full_rate, max_cents }
@@ -13,7 +14,6 @@ import ./standing { Standing }
 // A small raise over a cliff loses many times itself, and to show all of that would flatten the
 // rest.
 const lowest_share_shown = -2 * full_rate
-const label_lanes = 8
 const lane_pixels = 19
 
 pub view Landscape(salary: Cents) {
@@ -123,6 +123,8 @@ view KeptPlot(salary: Cents, across: Scale) {
 }
 
 view Hazards(across: Scale, has_labels: Bool = false) {
+  live cutoffs = pay.cutoffs.filter(cutoff => across.has(cutoff.salary))
+
   for trap in pay.traps key trap.edge {
     (from, to) = (max(trap.edge, across.low), min(trap.recovery else max_cents, across.high))
     if from >= to { continue }
@@ -132,15 +134,17 @@ view Hazards(across: Scale, has_labels: Bool = false) {
       style.width="{across.length(to - from)}%"
     ></div>
   }
-  for at, cutoff in pay.cutoffs key at {
-    if not across.has(cutoff.salary) { continue }
-    place = across.place(cutoff.salary)
-    <div class="cutoff" style.left="{place}%">
-      if has_labels {
-        <span style.translate="{-place}%" style.bottom="{4 + at % label_lanes * lane_pixels}px">
-          "{cutoff.relief.name} stops"
-        </span>
-      }
-    </div>
+  for lane, flag in flags_for(@cutoffs) key lane {
+    count = flag.to - flag.from
+    for at, cutoff in @cutoffs[flag.from..flag.to] key at {
+      place = across.place(cutoff.salary)
+      <div class="cutoff" style.left="{place}%">
+        if has_labels and at == 0 {
+          <span style.translate="{-place}%" style.bottom="{4 + lane * lane_pixels}px">
+            if count == 1 { "{cutoff.relief.name} stops" } else { "{count} cutoffs" }
+          </span>
+        }
+      </div>
+    }
   }
 }

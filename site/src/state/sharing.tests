@@ -1,4 +1,5 @@
-import test_tabs { open_tab }
+import test_tabs { css, open_tab }
+import ../rules/countries { Country }
 import ../views/helpers { enter }
 
 with test_tabs
@@ -81,5 +82,20 @@ test "a link that has already been sent still opens" {
 test "a link that's cut short changes nothing, and says so" {
   tab = open_tab(shared_link()[..90])
   expect tab.is_visible("That link is damaged, so nothing was changed.")
+  expect tab.value("Take-home pay") == "50,120"
+}
+
+fn link_to(rules: System) -> Text {
+  "/#{codec.base64_url(json.encode(Shared { rules, entries: Entries {} }))}"
+}
+
+test "a long name in a link is cut to 40 characters, wherever it's shown" {
+  var rules = Country.cliffland.system()
+  rules.credits[1].name = "W".repeat(300)
+  tab = open_tab(link_to(rules))
+  tab.click("Edit the rules")
+  name = "W".repeat(40)
+  expect tab.texts(css("#waterfall .title")).has(name) and tab.is_visible("{name} stops")
+  expect tab.value("Rename {name}") == name and not tab.screen().contains("{name}W")
   expect tab.value("Take-home pay") == "50,120"
 }

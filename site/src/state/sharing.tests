@@ -1,5 +1,6 @@
 import test_tabs { css, open_tab }
 import ../rules/countries { Country }
+import ../rules/samples { full_size_worker }
 import ../views/helpers { enter }
 
 with test_tabs
@@ -98,4 +99,21 @@ test "a long name in a link is cut to 40 characters, wherever it's shown" {
   expect tab.texts(css("#waterfall .title")).has(name) and tab.is_visible("{name} stops")
   expect tab.value("Rename {name}") == name and not tab.screen().contains("{name}W")
   expect tab.value("Take-home pay") == "50,120"
+}
+
+// Each name starts with its rule's position, so that no two of a kind are alike.
+fn with_names(take rules: System, letter: Str, length: Int) -> System {
+  rest = letter.repeat(length - 1)
+  for at, edit rule in rules.allowances { rule.name = "{at}{rest}" }
+  for at, edit rule in rules.contributions { rule.name = "{at}{rest}" }
+  for at, edit rule in rules.credits { rule.name = "{at}{rest}" }
+  rules
+}
+
+test "a link's rules arrive with the first 40 characters of every name, and no other change" {
+  set_time_limit(2m)
+  (letter, length) = (each("W", "é", "𝒲"), each(39, 40, 41, 500))
+  rules = full_size_worker(u32(length + letter.size)).system
+  tab = open_tab(link_to(with_names(rules, letter, length)))
+  expect tab.stored(:local, "rules") == json.encode(with_names(rules, letter, min(length, 40)))
 }

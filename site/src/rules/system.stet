@@ -7,6 +7,9 @@ import ./reliefs { Relief }
 // page.
 pub const max_rules = 8
 
+// A name that's typed, or that comes in a link, has at most this many characters.
+pub const max_name_length = 40
+
 // A contribution is charged on salary, before the pension comes off. Its band's top is its cap.
 pub data Contribution { name: Text, band: Band }
 
@@ -21,3 +24,9 @@ pub data System {
     and credits.size <= max_rules
 
 pub System is Json
+
+pub fn System.shorten_names(edit self) {
+  for edit rule in @allowances { rule.name = rule.name.first_chars(max_name_length) }
+  for edit rule in @contributions { rule.name = rule.name.first_chars(max_name_length) }
+  for edit rule in @credits { rule.name = rule.name.first_chars(max_name_length) }
+}

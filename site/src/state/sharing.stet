@@ -25,7 +25,9 @@ pub action copy_link() {
 
 fn read_link(code: Str) -> Shared? {
   bytes = try codec.from_base64(code)
-  json.try_decode<Shared>(try bytes.utf8())
+  var sent = try json.try_decode<Shared>(try bytes.utf8())
+  sent.rules.shorten_names()
+  sent
 }
 
 task open_link {

@@ -4,7 +4,7 @@ import unicode
 import ../notation { dollars }
 import ../rules/bands { Band, Schedule }
 import ../rules/reliefs { Relief, max_relief }
-import ../rules/system { Contribution }
+import ../rules/system { Contribution, max_name_length }
 import ./number_field { NumberField }
 
 pub view BandFields(schedule: Schedule, at: Int, on.edit: Schedule) {
@@ -160,7 +160,7 @@ pub view NameField(name: Text, on.rename: Text) {
   <input
     class="name"
     aria-label="Rename {name}"
-    maxlength="40"
+    maxlength={max_name_length}
     value={@typed else name}
     on.input={@typed = value}
     on.blur={finish()}

@@ -1,4 +1,5 @@
 import test_tabs { css, open_tab }
+import ./helpers { enter }
 
 with test_tabs
 
@@ -23,4 +24,15 @@ test "the way out of a trap delivers what it promised" {
   expect tab.has_text(css(".way-out"), "take home $2,175 more")
   tab.click("Raise the pension to 8.8%")
   expect tab.value("Take-home pay") == "50,600" and tab.count(css(".way-out")) == 0
+}
+
+test "of two ways out, the one that leaves more in hand is suggested" {
+  tab = open_tab("/")
+  tab.click("Edit the rules")
+  enter(tab, "Childcare grant limit", "56,000")
+  tab.type("Yearly salary", "62,500")
+  expect tab.value("Take-home pay") == "45,425"
+  expect tab.has_text(css(".way-out"), "take home $4,375 more")
+  tab.click("Raise the pension to 10.4%")
+  expect tab.value("Take-home pay") == "49,800"
 }

@@ -13,3 +13,12 @@ test "the rate is rounded up, since rounding down would miss the credit" {
 test "nothing is offered where saving more leaves less in hand" {
   expect pension_escape(parent_in(:cliffland), each(0, 60_000_00, 75_000_00)) is none
 }
+
+test "the best rate is suggested, even if it only wins by cents" {
+  // 10.4% costs $800 more than 8.8% does, and wins the grant back for two children.
+  var worker = parent_in(:cliffland)
+  (grant, pension_rate, gain) = each((399_75, 880, 2175_00), (400_25, 1040, 2175_50))
+  worker.system.credits[2].limit = 56_000_00
+  worker.system.credits[2].amount = grant
+  expect pension_escape(worker, 62_500_00) == Escape { pension_rate, gain }
+}

@@ -41,7 +41,7 @@ pub fn pension_escape(worker: Worker, salary: Cents) -> Escape? {
     if corner >= salary { break }
     pension_rate = rate_to_save(salary - worker.income(corner), salary)
     gain = Worker { ..worker, pension_rate }.take_home(salary) - worker.take_home(salary)
-    if pension_rate > worker.pension_rate and gain >= (best?.gain else 0) + dollar {
+    if pension_rate > worker.pension_rate and gain >= dollar and gain > (best?.gain else 0) {
       best = Escape { pension_rate, gain }
     }
   }

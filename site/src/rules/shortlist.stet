@@ -74,7 +74,13 @@ fn Removal.is_replaced_by(self, other: Offer) -> Bool {
 
 // Returns false if the offer has been replaced.
 pub fn Shortlist.put_back(edit self, removal: Removal) -> Bool {
-  claim result == (every other in old @offers { not removal.is_replaced_by(other) })
+  spec is_kept_again = any other in old @offers {
+    other.salary == removal.offer.salary
+      and other.pension_rate == removal.offer.pension_rate
+      and not (removal.before + removal.after).has(other)
+  }
+
+  claim result == not is_kept_again
   claim result or identical(self, old self)
   claim if result {
     any at, offer in @offers {

@@ -1,3 +1,4 @@
+import json
 import test_tabs { BrowserTab, css, in_row, open_tab, wait }
 import ./helpers { enter }
 
@@ -156,4 +157,25 @@ test "the Undos that are waiting don't keep the last offer covered" {
   tab.scroll_by(css("html"), 0.0, 5000.0)
   offers = tab.bounding_box(css("#offers"))
   expect tab.bounding_boxes(css(".toast")).map(toast => toast.overlaps(offers)) == [false, false]
+}
+
+test "on a phone, many Undos with long names stay in reach, and leave most of the page clear" {
+  set_time_limit(2m)
+  var list = Shortlist()
+  for id in 1..=16 {
+    list.add(id * 1000_00, 0)
+    list.rename(id, "{id}".pad_end(40, fill: 'W'))
+  }
+
+  tab = open_tab("/")
+  tab.resize(390, 800)
+  tab.store(:local, "offers", json.encode(list))
+  for offer in list.offers { tab.press_in("Remove {offer.name}", "enter") }
+  expect not tab.overflows_horizontally(css(".toast"))
+  expect tab.bounding_box(css(".toasts")).y > 500.0
+  for end in ["child", "last-child"] {
+    tab.click(css(":nth-{end}(1 of .toast) button", text: "Undo"))
+  }
+
+  expect names(tab) == [list.offers[0].name, list.offers[15].name]
 }

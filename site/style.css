@@ -26,6 +26,12 @@ p, h1, h2, h3 { margin: 0 }
   html:has(#editor) { scroll-padding-bottom: 55dvh }
 }
 
+/* A toast with Undo stays, so a pile of them scrolls, and the last offers can be scrolled clear. */
+.toasts:has(.toast ~ .toast ~ .toast) { max-height: 15rem !important; overflow: hidden auto }
+.toast { overflow-wrap: anywhere }
+.toast :is(button, kbd) { flex: none }
+html:has(.toast) main { margin-bottom: 13rem }
+
 .card { display: grid; gap: 0.9rem; align-content: start; grid-template-columns: minmax(0, 1fr) }
 .card > header { margin: 0; display: flex; flex-wrap: wrap; gap: 0.5rem 1rem; align-items: center; justify-content: space-between }
 .note { color: var(--muted-foreground); font-size: 0.82rem }

@@ -10,10 +10,6 @@ import ./rule_fields { NameField, RemoveButton }
 
 live saved = storage.slot("offers", Shortlist())
 
-// Each waiting Undo has a toast, which would cover the last offers if no room were left below them.
-var waiting_undos = 0
-const toast_pixels = 50
-
 fn keep_offer() {
   salary = pay.salary else return
   pension_rate = pay.entries.pension_rate
@@ -26,9 +22,7 @@ action remove_offer(id: Int) {
 
   removal = @saved.change(it => it.remove(id)) else return
   name = "“{removal.offer.name}”"
-  @waiting_undos += 1
   is_undone = await toasts.show_with_button("{name} was removed.", "Undo", duration: 0s)
-  @waiting_undos -= 1
   if is_undone and not @saved.change(it => it.put_back(removal)) {
     toasts.show("{name} wasn't put back. Another offer has its salary and pension.")
   }
@@ -54,12 +48,7 @@ pub view Offers() {
   live table =
     data_table.table(@outcomes, outcome => "{outcome.offer.id}", @columns, is_paged: false)
 
-  <section
-    class="card"
-    id="offers"
-    tabindex="-1"
-    style.margin-bottom="{@waiting_undos * toast_pixels}px"
-  >
+  <section class="card" id="offers" tabindex="-1">
     <header>
       <h2>"Weigh your offers"</h2>
       <button disabled={not @can_keep} on.click={keep_offer()}>

@@ -8,6 +8,7 @@ import ./rules/traps { Trap }
 
 pub fn title_of(source: Source) -> Text {
   match source {
+    :bonus => "Bonus"
     :pension(_) => "Pension"
     :tax(band) => "Tax at {percentage(band.rate)}"
     :contribution(rule) => rule.name
@@ -18,11 +19,13 @@ pub fn title_of(source: Source) -> Text {
 // Says how a payslip's line was worked out.
 pub fn working_of(source: Source, worker: Worker, salary: Cents) -> Text {
   match source {
+    :bonus => "no pension taken"
     :pension(rate) => "{percentage(rate)} of {dollars(salary)}"
     :tax(band) => "on {dollars(band.slice(worker.taxable(salary)))}"
     :contribution(rule) => {
-      cap = if rule.band.has_top() and salary >= rule.band.to { ", capped" } else { "" }
-      "{percentage(rule.band.rate)} of {dollars(rule.band.slice(salary))}{cap}"
+      gross = worker.gross(salary)
+      cap = if rule.band.has_top() and gross >= rule.band.to { ", capped" } else { "" }
+      "{percentage(rule.band.rate)} of {dollars(rule.band.slice(gross))}{cap}"
     }
     :credit(rule) => state_of(rule, worker, salary)
   }

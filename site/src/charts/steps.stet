@@ -16,22 +16,26 @@ spec fn are_joined(steps: [Step], salary: Int) -> Bool {
 
 pub fn steps_of(slip: Payslip) -> List<Step> {
   claim never panics
-  claim result.size == slip.deductions.size + slip.credits.size
+  claim result.size == 1 + slip.deductions.size + slip.credits.size
   claim are_joined(result, slip.salary) and level_after(result, slip.salary) == slip.take_home
+
+  claim result[0] == Step { source: :bonus, from: slip.salary, to: slip.salary + slip.bonus }
 
   // Each line has its own step, which goes down by a deduction's amount, or up by a credit's.
   claim every at, line in slip.deductions {
-    result[at].source == line.source and result[at].to == result[at].from - line.amount
+    step = result[1 + at]
+    step.source == line.source and step.to == step.from - line.amount
   }
 
   claim every at, line in slip.credits {
-    step = result[slip.deductions.size + at]
+    step = result[1 + slip.deductions.size + at]
     step.source == line.source and step.to == step.from + line.amount
   }
 
-  var steps = List<Step>(), level: Int = slip.salary
+  var level: Int = slip.salary + slip.bonus
+  var steps: List<Step> = [Step { source: :bonus, from: slip.salary, to: level }]
   for at, line in slip.deductions {
-    invariant level == slip.salary - total(slip.deductions[..at])
+    invariant level == slip.salary + slip.bonus - total(slip.deductions[..at])
     invariant are_joined(steps, slip.salary) and level_after(steps, slip.salary) == level
 
     steps.push(Step { source: line.source, from: level, to: level - line.amount })
@@ -39,7 +43,7 @@ pub fn steps_of(slip: Payslip) -> List<Step> {
   }
 
   for at, line in slip.credits {
-    invariant level == slip.salary - total(slip.deductions) + total(slip.credits[..at])
+    invariant level == slip.salary + slip.bonus - total(slip.deductions) + total(slip.credits[..at])
     invariant are_joined(steps, slip.salary) and level_after(steps, slip.salary) == level
 
     steps.push(Step { source: line.source, from: level, to: level + line.amount })

@@ -1,12 +1,14 @@
 // Works backward, from take-home pay to a salary.
 import ./corners { are_neighbors, corners_for, has_no_corner_between, is_corner }
-import ./money { Cents, dollar, max_cents }
+import ./money { Cents, dollar }
 import ./payslip { Worker, keeps_at_most_the_raise, tax_alone_is_no_trap }
 import ./wobble { hides_nothing_between, wobble_of }
 
 spec fn dollars_fall_short(worker: Worker, target: Int, below: Int) -> Bool {
   every salary: Cents {
-    if salary < below and salary % dollar == 0 { worker.take_home(salary) < target }
+    if salary < below and salary <= worker.top_salary() and salary % dollar == 0 {
+      worker.take_home(salary) < target
+    }
   }
 }
 
@@ -14,7 +16,7 @@ spec fn dollars_fall_short(worker: Worker, target: Int, below: Int) -> Bool {
 spec fn all_fall_short(worker: Worker, target: Int, to: Int) -> Bool {
   every salary: Cents {
     margin = if is_corner(worker, salary) { 0 } else { wobble_of(worker.system) }
-    if salary <= to { worker.take_home(salary) < target + margin }
+    if salary <= min(to, worker.top_salary()) { worker.take_home(salary) < target + margin }
   }
 }
 
@@ -23,15 +25,16 @@ spec fn all_fall_short(worker: Worker, target: Int, to: Int) -> Bool {
 pub fn salary_for(worker: Worker, target: Cents) -> Cents? {
   claim never panics
   claim terminates
+  claim if result is some(found) { found <= worker.top_salary() }
   claim if result is some(found) {
     worker.take_home(found) >= target and (found % dollar == 0 or corners_for(worker).has(found))
   }
 
-  claim dollars_fall_short(worker, target, below: result else max_cents + 1)
+  claim dollars_fall_short(worker, target, below: result else worker.top_salary() + 1)
 
   // Nobody is told to earn a dollar more than they need, or that what they could have is out of
   // reach.
-  claim all_fall_short(worker, target, to: (result else max_cents + dollar) - dollar)
+  claim all_fall_short(worker, target, to: (result else worker.top_salary() + dollar) - dollar)
 
   if worker.take_home(0) >= target { return 0 }
   corners = corners_for(worker)
@@ -46,17 +49,17 @@ pub fn salary_for(worker: Worker, target: Cents) -> Cents? {
     previous = corner
   }
 
-  prove previous == max_cents
+  prove previous == worker.top_salary()
   none
 }
 
 // Looks above one corner, and as far as the next.
 fn salary_between(worker: Worker, target: Cents, from: Cents, to: Cents) -> Cents? {
-  proved require from <= to and has_no_corner_between(worker, from, to)
+  proved require from <= to <= worker.top_salary() and has_no_corner_between(worker, from, to)
   proved require worker.take_home(from) < target and all_fall_short(worker, target, to: from)
   proved require dollars_fall_short(worker, target, below: from + 1)
   claim if result is some(found) {
-    worker.take_home(found) >= target and (found % dollar == 0 or found == to)
+    found <= to and worker.take_home(found) >= target and (found % dollar == 0 or found == to)
   } else {
     worker.take_home(to) < target
   }
@@ -96,7 +99,7 @@ fn salary_between(worker: Worker, target: Cents, from: Cents, to: Cents) -> Cent
 }
 
 fn ceiling_between(worker: Worker, from: Cents, to: Cents) -> Int {
-  proved require has_no_corner_between(worker, from, to)
+  proved require from <= to <= worker.top_salary() and has_no_corner_between(worker, from, to)
   claim every salary: Cents {
     if from <= salary <= to { worker.take_home(salary) <= result }
   }
@@ -118,7 +121,7 @@ fn ceiling_between(worker: Worker, from: Cents, to: Cents) -> Int {
 // Pay is straight from a corner to each whole dollar before the next, so if those fall short, the
 // cents between them do too.
 proof fn cents_fall_short(worker: Worker, target: Cents, from: Cents, to: Cents) {
-  require has_no_corner_between(worker, from, to)
+  require from <= to <= worker.top_salary() and has_no_corner_between(worker, from, to)
   require worker.take_home(from) < target and all_fall_short(worker, target, to: from)
   require dollars_fall_short(worker, target, below: to)
   claim all_fall_short(worker, target, to: to - dollar)

@@ -1,5 +1,5 @@
 import ./bands { Band }
-import ./money { full_rate }
+import ./money { full_rate, max_cents }
 import ./samples { Toy, full_size_worker, parent_in }
 import ./system { Contribution }
 
@@ -23,6 +23,13 @@ test "the top of a cliff is found when it's between two dollars" {
   worker.system.schedule.set_rate(2, 10_000)
   worker.system.schedule.set_rate(3, 10_000)
   expect salary_for(worker, 50_696_77) == 61_290_32
+}
+
+test "the salary that's found leaves out the bonus, and the two stay within the limit" {
+  expect salary_for(parent_in(:cliffland, bonus: 3000_00), 50_000_00) == 55_648_00
+  expect salary_for(parent_in(:cliffland, bonus: 60_000_00), 1_057_550_00) == 1_940_000_00
+  expect salary_for(parent_in(:cliffland, bonus: 60_000_00), 1_057_550_01) is none
+  expect salary_for(parent_in(:cliffland, bonus: max_cents), max_cents) is none
 }
 
 test "a target that credits already meet needs no salary" {

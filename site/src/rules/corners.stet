@@ -3,23 +3,23 @@
 // which could step over a narrow one.
 import ./bands { Band }
 import ./cutoffs { cutoff_of }
-import ./money { Cents, max_cents }
+import ./money { Cents, excess }
 import ./payslip { Worker, taxable_only_grows }
 import ./reliefs { Relief }
 import ./search { last_salary_where }
 
 // The next cent of salary takes taxable income into the band.
 pub spec fn enters(worker: Worker, band: Band, salary: Cents) -> Bool {
-  salary < max_cents and worker.taxable(salary) <= band.from < worker.taxable(salary + 1)
+  salary < worker.top_salary() and worker.taxable(salary) <= band.from < worker.taxable(salary + 1)
 }
 
 // The next cent of salary takes the last of the relief.
 pub spec fn runs_out(worker: Worker, relief: Relief, salary: Cents) -> Bool {
-  salary < max_cents and worker.worth(relief, salary) > 0 and worker.worth(relief, salary + 1) == 0
+  salary < worker.top_salary() and worker.worth(relief, salary) > 0 and worker.worth(relief, salary + 1) == 0
 }
 
 pub spec fn passes_limit(worker: Worker, relief: Relief, salary: Cents) -> Bool {
-  salary < max_cents and worker.income(salary) <= relief.limit < worker.income(salary + 1)
+  salary < worker.top_salary() and worker.income(salary) <= relief.limit < worker.income(salary + 1)
 }
 
 pub spec fn turns(worker: Worker, relief: Relief, salary: Cents) -> Bool {
@@ -33,7 +33,8 @@ pub spec fn turns(worker: Worker, relief: Relief, salary: Cents) -> Bool {
 
 pub spec fn is_corner(worker: Worker, salary: Cents) -> Bool {
   rules = worker.system
-  (any rule in rules.contributions { salary == rule.band.from or salary == rule.band.to })
+  gross = salary + worker.bonus
+  (any rule in rules.contributions { gross == rule.band.from or gross == rule.band.to })
     or (any band in rules.schedule.bands { enters(worker, band, salary) })
     or (any relief in rules.allowances { turns(worker, relief, salary) })
     or (any relief in rules.credits { turns(worker, relief, salary) })
@@ -46,15 +47,16 @@ pub spec fn has_no_corner_between(worker: Worker, from: Cents, to: Cents) -> Boo
 // Returns them in order, from no salary to the largest. A cutoff has one on each side.
 pub fn corners_for(worker: Worker) -> List<Cents> {
   claim every i in 1..result.size { result[i - 1] <= result[i] }
-  claim result.has(0) and result.has(max_cents)
+  claim result.has(0) and result.has(worker.top_salary())
+  claim every corner in result { corner <= worker.top_salary() }
   claim every salary: Cents {
     if is_corner(worker, salary) { result.has(salary) }
   }
 
   rules = worker.system
-  var found: List<Cents> = [0, max_cents]
-  found.append(rules.contributions.map(rule => rule.band.from))
-  found.append(rules.contributions.map(rule => rule.band.to))
+  var found: List<Cents> = [0, worker.top_salary()]
+  found.append(rules.contributions.map(rule => excess(rule.band.from, worker.bonus)))
+  found.append(rules.contributions.map(rule => excess(rule.band.to, worker.bonus)))
   found.append(rules.schedule.bands.map(band => entry_to(worker, band)))
   found.append(turns_of_all(worker, rules.allowances))
   found.append(turns_of_all(worker, rules.credits))
@@ -79,13 +81,13 @@ fn entry_to(worker: Worker, band: Band) -> Cents {
   // Taxable income never falls as salary rises, so it enters a band at most once.
   prove every less: Cents {
     every more: Cents {
-      if less <= more { worker.taxable(less) <= worker.taxable(more) }
+      if less <= more <= worker.top_salary() { worker.taxable(less) <= worker.taxable(more) }
     }
   } by {
     taxable_only_grows(worker, less, more)
   }
 
-  last_salary_where(salary => worker.taxable(salary) <= band.from)
+  last_salary_where(salary => worker.taxable(salary) <= band.from, 0, worker.top_salary())
 }
 
 spec fn has_turns(found: [Cents], worker: Worker, reliefs: [Relief]) -> Bool {
@@ -121,8 +123,9 @@ fn turns_of(worker: Worker, relief: Relief) -> List<Cents> {
       [cutoff.salary, cutoff.salary + 1]
     }
     :fades => {
-      start = last_salary_where(salary => worker.income(salary) <= relief.limit)
-      end = last_salary_where(salary => worker.worth(relief, salary) > 0)
+      top = worker.top_salary()
+      start = last_salary_where(salary => worker.income(salary) <= relief.limit, 0, top)
+      end = last_salary_where(salary => worker.worth(relief, salary) > 0, 0, top)
       prove every salary: Cents {
         if passes_limit(worker, relief, salary) { salary == start }
       }

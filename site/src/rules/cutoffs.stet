@@ -1,5 +1,5 @@
 // Finds the salaries at which a credit or an allowance vanishes all at once.
-import ./money { Cents, max_cents }
+import ./money { Cents }
 import ./payslip { Worker }
 import ./reliefs { Relief }
 import ./search { last_salary_where }
@@ -9,7 +9,7 @@ pub data Cutoff { relief: Relief, salary: Cents }
 
 // One more cent of salary takes away more than a cent of the relief, or any of one that stops.
 spec fn is_cut_off(worker: Worker, relief: Relief, salary: Cents) -> Bool {
-  if salary == max_cents { return false }
+  if salary >= worker.top_salary() { return false }
   before = relief.worth(worker.children, worker.income(salary))
   after = relief.worth(worker.children, worker.income(salary + 1))
   before - after > (if relief.withdrawal == :stops { 0 } else { 1 })
@@ -43,8 +43,10 @@ pub fn cutoff_of(worker: Worker, relief: Relief) -> Cutoff? {
     if is_cut_off(worker, relief, salary) { result == Cutoff { relief, salary } }
   }
 
+  // The bonus alone may have stopped it, and then no salary has it to lose.
+  if relief.withdrawal != :stops or worker.worth(relief, 0) == 0 { return none }
+
   // Income never falls as salary rises, so it crosses the limit at most once.
-  edge = last_salary_where(salary => worker.income(salary) <= relief.limit)
-  is_lost = relief.withdrawal == :stops and relief.in_full(worker.children) > 0 and edge < max_cents
-  if is_lost { Cutoff { relief, salary: edge } } else { none }
+  edge = last_salary_where(salary => worker.income(salary) <= relief.limit, 0, worker.top_salary())
+  if edge < worker.top_salary() { Cutoff { relief, salary: edge } } else { none }
 }

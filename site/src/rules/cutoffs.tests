@@ -23,3 +23,18 @@ test "an allowance that stops is marked too, in its place" {
   worker.system.allowances[0].limit = 76_000_00
   expect marks(worker)[1] == ("Personal allowance", 80_000_00)
 }
+
+test "a bonus moves a cutoff to a lower salary, until it stops the credit by itself" {
+  expect marks(parent_in(:cliffland, bonus: 3000_00))
+    == [("Child credit", 56_842_11), ("Childcare grant", 86_842_11)]
+  expect marks(parent_in(:cliffland, bonus: 57_000_00))[0] == ("Child credit", 0)
+  expect marks(parent_in(:cliffland, bonus: 57_000_01)) == [("Childcare grant", 29_999_99)]
+}
+
+test "a cutoff isn't marked if salary and bonus would have to pass the limit to cross it" {
+  // With a bonus of $100,000, income is at most $1,905,000.
+  var worker = parent_in(:cliffland, bonus: 100_000_00)
+  worker.system.credits[1].limit = 1_905_000_00
+  worker.system.credits[2].limit = 1_904_999_99
+  expect marks(worker) == [("Childcare grant", 1_899_999_99)]
+}

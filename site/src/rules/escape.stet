@@ -18,6 +18,7 @@ fn rate_to_save(to_save: Cents, salary: Cents) -> Rate {
 
 // Tries the rates that bring income down to each corner below it, and returns the best of them.
 pub fn pension_escape(worker: Worker, salary: Cents) -> Escape? {
+  require salary <= worker.top_salary()
   claim never panics
   claim if result is some(found) {
     saver = Worker { ..worker, pension_rate: found.pension_rate }
@@ -29,7 +30,7 @@ pub fn pension_escape(worker: Worker, salary: Cents) -> Escape? {
   // No higher rate that's tried leaves more in hand. If none is suggested, none gains a dollar.
   claim every corner in corners_for(worker) {
     if corner < salary {
-      pension_rate = rate_to_save(salary - worker.income(corner), salary)
+      pension_rate = rate_to_save(worker.gross(salary) - worker.income(corner), salary)
       in_hand = Worker { ..worker, pension_rate }.take_home(salary)
       pension_rate <= worker.pension_rate
         or in_hand <= worker.take_home(salary) + (result?.gain else (dollar - 1))
@@ -39,7 +40,7 @@ pub fn pension_escape(worker: Worker, salary: Cents) -> Escape? {
   var best: Escape? = none
   for corner in corners_for(worker) {
     if corner >= salary { break }
-    pension_rate = rate_to_save(salary - worker.income(corner), salary)
+    pension_rate = rate_to_save(worker.gross(salary) - worker.income(corner), salary)
     gain = Worker { ..worker, pension_rate }.take_home(salary) - worker.take_home(salary)
     if pension_rate > worker.pension_rate and gain >= dollar and gain > (best?.gain else 0) {
       best = Escape { pension_rate, gain }

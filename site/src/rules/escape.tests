@@ -22,3 +22,10 @@ test "the best rate is suggested, even if it only wins by cents" {
   worker.system.credits[2].amount = grant
   expect pension_escape(worker, 62_500_00) == Escape { pension_rate, gain }
 }
+
+test "the pension has to make room for the bonus, out of the salary alone" {
+  expect pension_escape(parent_in(:cliffland, bonus: 3000_00), 59_000_00)
+    == Escape { pension_rate: 850, gain: 2358_00 }
+  expect pension_escape(parent_in(:cliffland, bonus: 57_000_00), 1000_00)?.pension_rate == full_rate
+  expect pension_escape(parent_in(:cliffland, bonus: 57_000_01), 1000_00) is none
+}

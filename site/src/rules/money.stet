@@ -4,7 +4,7 @@ pub const dollar = 100
 pub const percent = 100
 pub const full_rate = 100 * percent
 
-// This is the largest salary, and the largest amount that a rule can name.
+// This is the most that salary and bonus come to, and the largest amount that a rule can name.
 pub const max_cents = 2_000_000 * dollar
 
 pub type Cents = Int where 0 <= it <= max_cents

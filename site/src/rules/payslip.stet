@@ -7,7 +7,21 @@ import ./system { Contribution, System, max_rules }
 const max_lines = 1 + max_bands + 2 * max_rules
 
 // This is all that turns a salary into take-home pay. `pension_rate` is a share of the salary.
-pub data Worker { system: System, pension_rate: Rate = 0, children: Children = 0 }
+pub data Worker { system: System, pension_rate: Rate = 0, children: Children = 0, bonus: Cents = 0 }
+
+// Salary and bonus share one limit, so no higher salary than this has a payslip.
+pub fn Worker.top_salary(self) -> Cents {
+  claim result + @bonus == 2_000_000_00
+
+  max_cents - @bonus
+}
+
+// Contributions go by this.
+pub fn Worker.gross(self, salary: Cents) -> Cents {
+  require salary <= @top_salary()
+
+  salary + @bonus
+}
 
 pub fn Worker.pension(self, salary: Cents) -> Cents {
   claim result == rate_on(salary, @pension_rate)
@@ -15,14 +29,17 @@ pub fn Worker.pension(self, salary: Cents) -> Cents {
   share(salary, @pension_rate)
 }
 
-// Income is salary less pension. Allowances, tax and credits all go by it.
+// Income is salary plus bonus, less pension. Allowances, tax and credits all go by it.
 pub fn Worker.income(self, salary: Cents) -> Cents {
-  claim result + rate_on(salary, @pension_rate) == salary
+  require salary <= @top_salary()
+  claim result + rate_on(salary, @pension_rate) == salary + @bonus
 
-  salary - @pension(salary)
+  @gross(salary) - @pension(salary)
 }
 
 pub fn Worker.worth(self, relief: Relief, salary: Cents) -> Cents {
+  require salary <= @top_salary()
+
   relief.worth(@children, @income(salary))
 }
 
@@ -33,6 +50,7 @@ fn Worker.total_relief(self, reliefs: [Relief], income: Cents) -> Int {
 }
 
 pub fn Worker.taxable(self, salary: Cents) -> Cents {
+  require salary <= @top_salary()
   spec allowed = @system.allowances.sum(rule => rule.worth(@children, @income(salary)))
   claim if allowed >= @income(salary) { result == 0 } else { result + allowed == @income(salary) }
 
@@ -42,26 +60,29 @@ pub fn Worker.taxable(self, salary: Cents) -> Cents {
 
 // This is the payslip's last line alone, for searches and curves that need a great many of them.
 pub fn Worker.take_home(self, salary: Cents) -> Int {
+  require salary <= @top_salary()
+
   // This loose limit only serves to show that callers' sums can't overflow.
   claim -max_lines * max_cents <= result <= max_lines * max_cents
 
-  (income, taxable) = (@income(salary), @taxable(salary))
+  (gross, income, taxable) = (@gross(salary), @income(salary), @taxable(salary))
   tax = @system.schedule.bands.sum(band => band.charge(taxable))
-  contributions = @system.contributions.sum(contribution => contribution.band.charge(salary))
+  contributions = @system.contributions.sum(contribution => contribution.band.charge(gross))
   income - tax - contributions + @total_relief(@system.credits, income)
 }
 
-pub type Source = pension(Rate) | tax(Band) | contribution(Contribution) | credit(Relief)
+pub type Source = bonus | pension(Rate) | tax(Band) | contribution(Contribution) | credit(Relief)
 pub data Line { source: Source, amount: Cents }
 
 // There's a line for every rule, even if it comes to nothing, so a worker's payslips line up.
 pub type Payslip {
   pub readonly salary: Cents,
+  pub readonly bonus: Cents,
   pub readonly deductions: List<Line>,
   pub readonly credits: List<Line>,
   pub readonly take_home: Int,
 }
-  claim @take_home == @salary - total(@deductions) + total(@credits)
+  claim @take_home == @salary + @bonus - total(@deductions) + total(@credits)
   claim @deductions.size + @credits.size <= max_lines
 
 pub spec fn total(lines: [Line]) -> Int { lines.sum(line => line.amount) }
@@ -72,8 +93,11 @@ spec fn due(band: Band, amount: Cents) -> Int {
 }
 
 pub fn Worker.payslip(self, salary: Cents) -> Payslip {
+  require salary <= @top_salary()
   claim never panics
-  claim result.salary == salary and result.take_home == @take_home(salary)
+  claim result.salary == salary
+    and result.bonus == @bonus
+    and result.take_home == @take_home(salary)
 
   // The deductions are the pension, then each band's tax, then each contribution, and nothing else.
   spec first_contribution = 1 + @system.schedule.bands.size
@@ -86,7 +110,7 @@ pub fn Worker.payslip(self, salary: Cents) -> Payslip {
 
   claim every at, rule in @system.contributions {
     line = result.deductions[first_contribution + at]
-    line.source == :contribution(rule) and line.amount == due(rule.band, salary)
+    line.source == :contribution(rule) and line.amount == due(rule.band, salary + @bonus)
   }
 
   claim result.credits.size == @system.credits.size
@@ -95,7 +119,7 @@ pub fn Worker.payslip(self, salary: Cents) -> Payslip {
     line.source == :credit(rule) and line.amount == rule.worth(@children, @income(salary))
   }
 
-  // Nobody pays more in tax than their taxable income, or contributes on salary that's over a cap.
+  // Nobody pays more in tax than their taxable income, or contributes on pay that's over a cap.
   claim total(result.deductions[1..first_contribution]) <= @taxable(salary)
   claim every line in result.deductions {
     if line.source is :contribution(rule) {
@@ -103,13 +127,13 @@ pub fn Worker.payslip(self, salary: Cents) -> Payslip {
     }
   }
 
-  (income, taxable) = (@income(salary), @taxable(salary))
+  (gross, income, taxable) = (@gross(salary), @income(salary), @taxable(salary))
   pension: List<Line> = [Line { source: :pension(@pension_rate), amount: @pension(salary) }]
   taxes =
     @system.schedule.bands.map(band => Line { source: :tax(band), amount: band.charge(taxable) })
   contributions = @system.contributions.map(rule => Line {
     source: :contribution(rule),
-    amount: rule.band.charge(salary),
+    amount: rule.band.charge(gross),
   })
 
   credits = @system.credits.map(rule => Line {
@@ -119,22 +143,22 @@ pub fn Worker.payslip(self, salary: Cents) -> Payslip {
 
   deductions = pension + taxes + contributions
   proof tax_keeps_pace(@system.schedule, 0, taxable)
-  Payslip { salary, deductions, credits, take_home: @take_home(salary) }
+  Payslip { salary, bonus: @bonus, deductions, credits, take_home: @take_home(salary) }
 }
 
 pub proof fn income_keeps_pace(worker: Worker, less: Cents, more: Cents) {
-  require less <= more
+  require less <= more <= worker.top_salary()
   claim 0 <= worker.income(more) - worker.income(less) <= more - less
 }
 
 pub proof fn taxable_only_grows(worker: Worker, less: Cents, more: Cents) {
-  require less <= more
+  require less <= more <= worker.top_salary()
   claim worker.taxable(less) <= worker.taxable(more)
 }
 
 // Nobody keeps more than the whole of a raise. Working backward rests on this.
 pub proof fn keeps_at_most_the_raise(worker: Worker, less: Cents, more: Cents) {
-  require less <= more
+  require less <= more <= worker.top_salary()
   claim worker.take_home(more) - worker.take_home(less) <= more - less
 
   (rules, children) = (worker.system, worker.children)
@@ -143,7 +167,8 @@ pub proof fn keeps_at_most_the_raise(worker: Worker, less: Cents, more: Cents) {
     relief.worth(children, high) <= relief.worth(children, low)
   }
 
-  prove every rule in rules.contributions { rule.band.charge(less) <= rule.band.charge(more) }
+  (before, after) = (worker.gross(less), worker.gross(more))
+  prove every rule in rules.contributions { rule.band.charge(before) <= rule.band.charge(after) }
 
   // Tax only grows, since taxable income does.
   taxable_only_grows(worker, less, more)
@@ -151,20 +176,24 @@ pub proof fn keeps_at_most_the_raise(worker: Worker, less: Cents, more: Cents) {
 
   // The credits only shrink, and the contributions only grow.
   prove worker.total_relief(rules.credits, high) <= worker.total_relief(rules.credits, low)
-    and rules.contributions.sum(rule => rule.band.charge(less))
-      <= rules.contributions.sum(rule => rule.band.charge(more))
+    and rules.contributions.sum(rule => rule.band.charge(before))
+      <= rules.contributions.sum(rule => rule.band.charge(after))
 }
 
 // No allowance, credit or contribution changes between the two salaries.
 pub fn Worker.is_only_taxed(self, less: Cents, more: Cents) -> Bool {
+  require less <= more <= @top_salary()
+
   @system.allowances.all(rule => @worth(rule, less) == @worth(rule, more))
     and @system.credits.all(rule => @worth(rule, less) == @worth(rule, more))
-    and @system.contributions.all(rule => rule.band.charge(less) == rule.band.charge(more))
+    and @system.contributions.all(
+      rule => rule.band.charge(@gross(less)) == rule.band.charge(@gross(more))
+    )
 }
 
 // By themselves, the pension and the tax bands never make a raise cost anything, even a cent.
 pub proof fn tax_alone_is_no_trap(worker: Worker, from: Cents, at: Cents, to: Cents) {
-  require from <= at <= to and worker.is_only_taxed(from, to)
+  require from <= at <= to <= worker.top_salary() and worker.is_only_taxed(from, to)
   claim worker.take_home(at) <= worker.take_home(to)
 
   (rules, children) = (worker.system, worker.children)
@@ -173,7 +202,10 @@ pub proof fn tax_alone_is_no_trap(worker: Worker, from: Cents, at: Cents, to: Ce
   income_keeps_pace(worker, at, to)
   prove every rule in rules.allowances { rule.worth(children, low) == rule.worth(children, high) }
   prove every rule in rules.credits { rule.worth(children, low) == rule.worth(children, high) }
-  prove every rule in rules.contributions { rule.band.charge(at) == rule.band.charge(to) }
+  prove every rule in rules.contributions {
+    rule.band.charge(worker.gross(at)) == rule.band.charge(worker.gross(to))
+  }
+
   taxable_only_grows(worker, at, to)
   tax_keeps_pace(rules.schedule, worker.taxable(at), worker.taxable(to))
 }

@@ -32,3 +32,11 @@ test "contributions are still owed when the whole salary goes to the pension" {
   expect Worker { ..parent_in(:cliffland), pension_rate: 10_000, children: 0 }.take_home(70_000_00)
     == -2600_00
 }
+
+test "a bonus is taxed, bears contributions and can stop a credit, but pays no pension" {
+  // Income is $59,050, and social insurance is charged on $62,000.
+  slip = parent_in(:cliffland, bonus: 3000_00).payslip(59_000_00)
+  expect amounts(slip.deductions) == [2950_00, 1000_00, 7000_00, 820_00, 0, 4160_00, 800_00]
+  expect amounts(slip.credits) == [0, 0, 3000_00]
+  expect slip.take_home == 48_270_00
+}

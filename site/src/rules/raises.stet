@@ -12,12 +12,13 @@ pub type Raise = Int where least_raise <= it <= most_raise
 pub fn kept_of(worker: Worker, salary: Cents, raise: Raise) -> Int? {
   claim never panics
   claim if result is some(kept) { kept <= raise }
-  claim (result is none) == (salary + raise > max_cents)
+  claim (result is none) == (salary + raise + worker.bonus > max_cents)
   claim if result is some(kept) {
     worker.take_home(salary) + kept == worker.take_home(salary + raise)
   }
 
-  raised = try Cents.of(salary + raise)
+  raised = salary + raise
+  if raised > worker.top_salary() { return none }
   proof keeps_at_most_the_raise(worker, salary, raised)
   worker.take_home(raised) - worker.take_home(salary)
 }
@@ -29,6 +30,7 @@ spec fn net(effects: [Effect]) -> Int { effects.sum(effect => effect.change) }
 
 // Returns the lines that differ between the payslips for two salaries.
 pub fn effects_of(worker: Worker, salary: Cents, raised: Cents) -> List<Effect> {
+  require max(salary, raised) <= worker.top_salary()
   claim never panics
   claim worker.take_home(salary) + (raised - salary) + net(result) == worker.take_home(raised)
 

@@ -8,8 +8,8 @@ import ./reliefs { Relief, Withdrawal, max_children }
 import ./system { Contribution, System, max_rules }
 
 // This worker has two children, and pays 5% into a pension.
-pub fn parent_in(country: Country) -> Worker {
-  Worker { system: country.system(), pension_rate: 500, children: 2 }
+pub fn parent_in(country: Country, bonus: Cents = 0) -> Worker {
+  Worker { system: country.system(), pension_rate: 500, children: 2, bonus }
 }
 
 // A toy's amounts are at most $20, so a test can try it at every cent.

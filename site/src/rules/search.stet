@@ -1,11 +1,7 @@
-import ./money { Cents, max_cents }
+import ./money { Cents }
 
 // Returns a salary for which `holds` is true, while one cent more makes it false or is past `to`.
-pub fn last_salary_where(
-  holds: fn(Cents) -> Bool,
-  from: Cents = 0,
-  to: Cents = max_cents,
-) -> Cents {
+pub fn last_salary_where(holds: fn(Cents) -> Bool, from: Cents, to: Cents) -> Cents {
   require from <= to
   claim from <= result <= to
   claim result == from or holds(result)
@@ -20,6 +16,6 @@ pub fn last_salary_where(
   low
 }
 
-expect last_salary_where(salary => salary <= 70) == 70
-expect last_salary_where(_ => true, to: 9) == 9
-expect last_salary_where(_ => false, from: 4) == 4
+expect last_salary_where(salary => salary <= 70, from: 0, to: 999) == 70
+expect last_salary_where(_ => true, from: 0, to: 9) == 9
+expect last_salary_where(_ => false, from: 4, to: 9) == 4

@@ -10,7 +10,8 @@ pub const max_rules = 8
 // A name that's typed, or that comes in a link, has at most this many characters.
 pub const max_name_length = 40
 
-// A contribution is charged on salary, before the pension comes off. Its band's top is its cap.
+// A contribution is charged on salary and bonus, before the pension comes off. Its band's top is
+// its cap.
 pub data Contribution { name: Text, band: Band }
 
 pub data System {

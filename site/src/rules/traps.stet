@@ -21,12 +21,12 @@ pub fn Trap.has(self, salary: Cents) -> Bool {
 }
 
 spec fn is_real(worker: Worker, trap: Trap) -> Bool {
+  if not trap.edge < trap.bottom <= worker.top_salary() { return false }
   best = worker.take_home(trap.edge)
-  trap.edge < trap.bottom
-    and trap.loss == best - worker.take_home(trap.bottom)
+  trap.loss == best - worker.take_home(trap.bottom)
     and trap.loss >= 100
     and (if trap.recovery is some(salary) {
-      salary > trap.bottom
+      trap.bottom < salary <= worker.top_salary()
         and worker.take_home(salary) == best
         and worker.take_home(salary - 1) < best
     } else {
@@ -37,14 +37,16 @@ spec fn is_real(worker: Worker, trap: Trap) -> Bool {
 // No salary up to `to` takes home more than `best`, but for the wobble.
 spec fn none_beats(worker: Worker, best: Int, to: Int) -> Bool {
   every salary: Cents {
-    if salary <= to { worker.take_home(salary) <= best + wobble_of(worker.system) }
+    if salary <= min(to, worker.top_salary()) {
+      worker.take_home(salary) <= best + wobble_of(worker.system)
+    }
   }
 }
 
 // No salary from `edge` to `to` is more than `loss` behind the edge, but for the wobble.
 spec fn none_loses_more(worker: Worker, loss: Int, edge: Cents, to: Int) -> Bool {
   every salary: Cents {
-    if edge <= salary <= to {
+    if edge <= salary <= min(to, worker.top_salary()) {
       worker.take_home(edge) - worker.take_home(salary) <= loss + wobble_of(worker.system)
     }
   }
@@ -53,7 +55,7 @@ spec fn none_loses_more(worker: Worker, loss: Int, edge: Cents, to: Int) -> Bool
 // The edge is the best salary until the recovery, or of all if there's none, and the loss is the
 // deepest on the way.
 spec fn is_measured(worker: Worker, trap: Trap) -> Bool {
-  end = trap.recovery else max_cents
+  end = trap.recovery else worker.top_salary()
   none_beats(worker, worker.take_home(trap.edge), end)
     and none_loses_more(worker, trap.loss, trap.edge, end)
 }
@@ -61,7 +63,7 @@ spec fn is_measured(worker: Worker, trap: Trap) -> Bool {
 // Some lower salary takes home a dollar more, even with the wobble at both of them set aside.
 spec fn is_well_behind(worker: Worker, salary: Cents) -> Bool {
   any lower: Cents {
-    lower < salary
+    lower < salary <= worker.top_salary()
       and worker.take_home(lower) - worker.take_home(salary) >= 100 + 2 * wobble_of(worker.system)
   }
 }
@@ -86,7 +88,7 @@ pub fn traps_for(worker: Worker) -> List<Trap> {
   claim never panics
   claim every trap in result { is_real(worker, trap) }
   claim every trap in result { is_measured(worker, trap) }
-  claim misses_none(worker, result, to: max_cents)
+  claim misses_none(worker, result, to: worker.top_salary())
   claim are_apart(result)
 
   corners = corners_for(worker)
@@ -132,14 +134,14 @@ pub fn traps_for(worker: Worker) -> List<Trap> {
     previous = corner
   }
 
-  prove previous == max_cents
+  prove previous == worker.top_salary()
   if open is some(trap) { traps.push(trap) }
   traps
 }
 
 // Gives a trap its recovery, which lies between two corners.
 fn closed(worker: Worker, trap: Trap, from: Cents, to: Cents) -> Trap {
-  proved require is_real(worker, trap) and trap.bottom <= from <= to
+  proved require is_real(worker, trap) and trap.bottom <= from <= to <= worker.top_salary()
   proved require has_no_corner_between(worker, from, to)
   proved require worker.take_home(from) < worker.take_home(trap.edge) <= worker.take_home(to)
   proved require worker.take_home(trap.edge) - worker.take_home(from) <= trap.loss

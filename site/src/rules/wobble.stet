@@ -4,7 +4,7 @@
 import ./bands { Band, Schedule, slices_add_up, tax_keeps_pace }
 import ./corners { enters, has_no_corner_between, is_corner, turns }
 import ./lines { Span, shares_stay_straight, sums_stay_straight }
-import ./money { Cents, max_cents, rate_on }
+import ./money { Cents, rate_on }
 import ./payslip { Worker, income_keeps_pace, taxable_only_grows }
 import ./reliefs { Relief, relief_only_shrinks }
 import ./system { System }
@@ -21,7 +21,7 @@ pub fn wobble_of(rules: System) -> Int {
 }
 
 pub proof fn is_straight_between_corners(worker: Worker, span: Span) {
-  require has_no_corner_between(worker, span.from, span.to)
+  require span.to <= worker.top_salary() and has_no_corner_between(worker, span.from, span.to)
   claim span.is_straight(salary => worker.take_home(salary), wobble_of(worker.system))
 
   income_is_straight(worker, span)
@@ -35,7 +35,7 @@ pub proof fn is_straight_between_corners(worker: Worker, span: Span) {
 
 // So no peak or dip of more than the wobble hides between two corners.
 pub proof fn hides_nothing_between(worker: Worker, from: Cents, to: Cents) {
-  require has_no_corner_between(worker, from, to)
+  require from <= to <= worker.top_salary() and has_no_corner_between(worker, from, to)
 
   spec low = min(worker.take_home(from), worker.take_home(to)) - wobble_of(worker.system)
   spec high = max(worker.take_home(from), worker.take_home(to)) + wobble_of(worker.system)

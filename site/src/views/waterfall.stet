@@ -6,6 +6,7 @@ import ../rules/payslip { Source, Worker }
 import ../wording { title_of, working_of }
 
 pub table color_of(source: Source) -> Literal {
+  :bonus           => "var(--salary)"
   :pension(_)      => "var(--pension)"
   :tax(_)          => "var(--tax)"
   :contribution(_) => "var(--contribution)"

@@ -2,6 +2,7 @@
 part of wobble
 
 proof fn is_made_of_its_parts(worker: Worker, salary: Cents) {
+  require salary <= worker.top_salary()
   claim worker.take_home(salary)
     == worker.income(salary)
       - taxed(worker, salary)
@@ -10,6 +11,7 @@ proof fn is_made_of_its_parts(worker: Worker, salary: Cents) {
 }
 
 proof fn income_is_straight(worker: Worker, span: Span) {
+  require span.to <= worker.top_salary()
   claim span.is_straight(salary => worker.income(salary), 1)
 
   Span { from, at, to } = span
@@ -18,19 +20,23 @@ proof fn income_is_straight(worker: Worker, span: Span) {
 }
 
 spec fn contributed(worker: Worker, salary: Cents) -> Int {
-  worker.system.contributions.sum(rule => rule.band.charge(salary))
+  require salary <= worker.top_salary()
+
+  worker.system.contributions.sum(rule => rule.band.charge(worker.gross(salary)))
 }
 
 proof fn contributions_are_straight(worker: Worker, span: Span) {
-  require has_no_corner_between(worker, span.from, span.to)
+  require span.to <= worker.top_salary() and has_no_corner_between(worker, span.from, span.to)
   claim span.is_straight(salary => contributed(worker, salary), worker.system.contributions.size)
 
-  Span { from, at, to } = span
+  // The bonus moves all three salaries along by the same amount.
+  (from, at, to) = (worker.gross(span.from), worker.gross(span.at), worker.gross(span.to))
   prove every rule in worker.system.contributions {
     span.lines_up((rule.band.charge(from), rule.band.charge(at), rule.band.charge(to)), 1)
   } by {
-    prove is_corner(worker, rule.band.from) and is_corner(worker, rule.band.to)
-    charge_is_straight(rule.band, span)
+    prove rule.band.from < worker.bonus or is_corner(worker, rule.band.from - worker.bonus)
+    prove rule.band.to < worker.bonus or is_corner(worker, rule.band.to - worker.bonus)
+    charge_is_straight(rule.band, Span { from, at, to })
   }
 
   sums_stay_straight(
@@ -54,11 +60,14 @@ proof fn charge_is_straight(band: Band, span: Span) {
 }
 
 spec fn relieved(worker: Worker, reliefs: [Relief], salary: Cents) -> Int {
+  require salary <= worker.top_salary()
+
   income = worker.income(salary)
   reliefs.sum(relief => relief.worth(worker.children, income))
 }
 
 proof fn reliefs_are_straight(worker: Worker, reliefs: [Relief], span: Span) {
+  require span.to <= worker.top_salary()
   require every relief in reliefs {
     every salary in span.from + 1..span.to { not turns(worker, relief, salary) }
   }
@@ -87,6 +96,7 @@ proof fn reliefs_are_straight(worker: Worker, reliefs: [Relief], span: Span) {
 }
 
 proof fn relief_is_straight(worker: Worker, relief: Relief, span: Span) {
+  require span.to <= worker.top_salary()
   require every salary in span.from + 1..span.to { not turns(worker, relief, salary) }
   claim span.is_straight(salary => worker.worth(relief, salary), 2)
 
@@ -115,7 +125,8 @@ proof fn relief_is_straight(worker: Worker, relief: Relief, span: Span) {
 
 // With no corner on the way, only a fade that's under way at both ends can take more than a cent.
 proof fn is_fading_throughout(worker: Worker, relief: Relief, from: Cents, to: Cents) {
-  require from + 1 < to and worker.worth(relief, from) - worker.worth(relief, to) > 1
+  require from + 1 < to <= worker.top_salary()
+  require worker.worth(relief, from) - worker.worth(relief, to) > 1
   require every salary in from + 1..to { not turns(worker, relief, salary) }
   claim relief.withdrawal == :fades
   claim worker.income(from) >= relief.limit and worker.worth(relief, to) > 0
@@ -134,11 +145,13 @@ proof fn is_fading_throughout(worker: Worker, relief: Relief, from: Cents, to: C
 
 // This is taxable income, but that it goes below zero if some allowance is unused.
 spec fn uncovered(worker: Worker, salary: Cents) -> Int {
+  require salary <= worker.top_salary()
+
   worker.income(salary) - relieved(worker, worker.system.allowances, salary)
 }
 
 proof fn uncovered_is_straight(worker: Worker, span: Span) {
-  require has_no_corner_between(worker, span.from, span.to)
+  require span.to <= worker.top_salary() and has_no_corner_between(worker, span.from, span.to)
   claim span.is_straight(salary => uncovered(worker, salary), 1 + 2 * worker.system.allowances.size)
 
   income_is_straight(worker, span)
@@ -146,11 +159,13 @@ proof fn uncovered_is_straight(worker: Worker, span: Span) {
 }
 
 spec fn taxed(worker: Worker, salary: Cents) -> Int {
+  require salary <= worker.top_salary()
+
   worker.system.schedule.tax(worker.taxable(salary))
 }
 
 proof fn tax_is_straight(worker: Worker, span: Span) {
-  require has_no_corner_between(worker, span.from, span.to)
+  require span.to <= worker.top_salary() and has_no_corner_between(worker, span.from, span.to)
   claim span.is_straight(salary => taxed(worker, salary), 2 + 3 * worker.system.allowances.size)
 
   Span { from, at, to } = span
@@ -180,7 +195,7 @@ proof fn tax_is_straight(worker: Worker, span: Span) {
 }
 
 proof fn stays_in_band(worker: Worker, band: Band, from: Cents, to: Cents) {
-  require from <= to and band.from < worker.taxable(to)
+  require from <= to <= worker.top_salary() and band.from < worker.taxable(to)
   require every salary in from..to { not enters(worker, band, salary) }
   claim band.from < worker.taxable(from)
   decreases to - from
@@ -190,7 +205,7 @@ proof fn stays_in_band(worker: Worker, band: Band, from: Cents, to: Cents) {
 
 // A cent of salary uncovers itself, and at most a cent more for each allowance that's fading.
 proof fn grows_slowly(worker: Worker, salary: Cents) {
-  require salary < max_cents and not is_corner(worker, salary + 1)
+  require salary < worker.top_salary() and not is_corner(worker, salary + 1)
   claim uncovered(worker, salary + 1) - uncovered(worker, salary)
     <= 1 + worker.system.allowances.size
 

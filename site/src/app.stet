@@ -3,7 +3,7 @@ import storage
 import widgets/toasts
 import widgets/tooltips
 import ./notation { dollars }
-import ./rules/money { Cents, max_cents }
+import ./rules/money { Cents }
 import ./state/pay
 import ./views/band_ladder { BandLadder }
 import ./views/calculator { Calculator }
@@ -60,10 +60,12 @@ view Results(salary: Cents) {
 }
 
 view OutOfReach() {
+  live terms = if pay.worker.bonus > 0 { "pension and bonus" } else { "pension" }
+
   <section class="empty" role="status">
     <h2>"That's out of reach"</h2>
     <p>
-      "With these rules and this pension, no salary in whole dollars up to {dollars(max_cents)} takes home that much."
+      "With these rules and this {@terms}, no salary in whole dollars up to {dollars(pay.worker.top_salary())} takes home that much."
     </p>
     <button on.click={pay.go_to_best_salary()}>"Show the salary that takes home the most"</button>
   </section>

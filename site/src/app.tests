@@ -1,6 +1,7 @@
 import json
 import test_tabs { BrowserTab, css, open_tab }
 import ./rules/countries { Country }
+import ./rules/money { max_cents }
 import ./rules/payslip { Worker }
 import ./rules/samples { Toy, full_size_worker }
 import ./rules/shortlist { Shortlist }
@@ -12,6 +13,7 @@ fn open_as(worker: Worker, salary: Cents) -> BrowserTab {
     given: :salary(salary),
     pension_rate: worker.pension_rate,
     children: worker.children,
+    bonus: worker.bonus,
   }
 
   tab = open_tab("/")
@@ -36,9 +38,13 @@ test "the page fits a phone, with the largest salary and the rules open" {
   expect not tab.overflows_horizontally(css("#editor"))
 }
 
-test "every part is drawn, whatever the rules and the salary" (toy: Toy, salary: Cents) {
+test "every part is drawn, whatever the rules and the salary" (
+  toy: Toy,
+  salary: Cents,
+  bonus: Cents,
+) {
   set_time_limit(5m)
-  worker = toy.worker()
+  worker = Worker { ..toy.worker(), bonus: min(bonus, max_cents - salary) }
   tab = open_as(worker, salary)
   tab.click("Close-up")
   expect tab.count(css("main h2")) == 6 and tab.count(css(".plot")) == 2
@@ -69,7 +75,7 @@ test "under full-size rules, all that stops is listed and flagged, however far o
 
 test "each entry applies as it's typed, so leaving it moves nothing, and Escape takes it back" {
   tab = open_tab("/")
-  fields = ["Yearly salary", "Pension", "Take-home pay", "Next raise"]
+  fields = ["Yearly salary", "Pension", "Bonus", "Take-home pay", "Next raise"]
   expect tab.count(css("main [inputmode]")) == fields.size
 
   before = tab.texts(css("main"))
@@ -114,6 +120,7 @@ test "no control saves over work that its tab hasn't heard of" {
     :fill("Yearly salary", "escape"),
     :fill("Take-home pay", "escape"),
     :fill("Pension", "escape"),
+    :fill("Bonus", "escape"),
     :fill("Next raise", "enter"),
   ) {
     :click(button) => tab.click(button)

@@ -1,10 +1,12 @@
 // Puts the rules' answers into words.
 import ./notation { dollars, percentage }
 import ./rules/blame { blame_for }
-import ./rules/money { Cents }
+import ./rules/money { Cents, max_cents }
 import ./rules/payslip { Source, Worker }
 import ./rules/reliefs { Relief }
 import ./rules/traps { Trap }
+
+pub const shared_limit = "Salary and bonus together are at most {dollars(max_cents)}."
 
 pub fn title_of(source: Source) -> Text {
   match source {

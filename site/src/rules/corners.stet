@@ -15,7 +15,9 @@ pub spec fn enters(worker: Worker, band: Band, salary: Cents) -> Bool {
 
 // The next cent of salary takes the last of the relief.
 pub spec fn runs_out(worker: Worker, relief: Relief, salary: Cents) -> Bool {
-  salary < worker.top_salary() and worker.worth(relief, salary) > 0 and worker.worth(relief, salary + 1) == 0
+  salary < worker.top_salary()
+    and worker.worth(relief, salary) > 0
+    and worker.worth(relief, salary + 1) == 0
 }
 
 pub spec fn passes_limit(worker: Worker, relief: Relief, salary: Cents) -> Bool {

@@ -26,7 +26,13 @@ pub data ToyRule {
   is_per_child: Bool,
 }
 
-pub data Toy { rules: [ToyRule; 6], first_rate: Rate, pension_rate: Rate, children: ToyChildren }
+pub data Toy {
+  rules: [ToyRule; 6],
+  first_rate: Rate,
+  pension_rate: Rate,
+  children: ToyChildren,
+  bonus: ToyCents,
+}
 
 pub fn Toy.worker(self) -> Worker {
   var built = System { schedule: Schedule.flat(@first_rate) }
@@ -42,7 +48,7 @@ pub fn Toy.worker(self) -> Worker {
     }
   }
 
-  Worker { system: built, pension_rate: @pension_rate, children: @children }
+  Worker { system: built, pension_rate: @pension_rate, children: @children, bonus: @bonus }
 }
 
 // Unlike a toy, this has amounts of a real size, and may have as many rules as the page allows.

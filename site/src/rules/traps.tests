@@ -76,16 +76,17 @@ test "traps agree with trying every cent, but for the wobble of rounding" (toy: 
   }
 }
 
-test "full-size traps agree with a sweep up to the largest salary" (seed: u32) {
-  worker = full_size_worker(seed)
+test "full-size traps agree with a sweep up to the largest salary" (seed: u32, bonus: Cents) {
+  worker = Worker { ..full_size_worker(seed), bonus: each(0, bonus) }
+  top = max_cents - worker.bonus
   (traps, wobble) = (traps_for(worker), wobble_of(worker.system))
 
   // The step is odd, so that the lines round in different ways. Near a trap's ends and its bottom,
   // every cent is tried.
-  var salaries = List.filled_by(max_cents / 499_37, i => i * 499_37) + [max_cents]
+  var salaries = List.filled_by(top / 499_37, i => i * 499_37) + [top]
   for trap in traps {
-    for middle in [trap.edge, trap.bottom, trap.recovery else max_cents] {
-      salaries.append(List.filled_by(201, i => (middle + i - 100).clamp(0, max_cents)))
+    for middle in [trap.edge, trap.bottom, trap.recovery else top] {
+      salaries.append(List.filled_by(201, i => (middle + i - 100).clamp(0, top)))
     }
   }
 

@@ -1,25 +1,33 @@
 // What the worker has entered about their own pay, and all that follows from it.
 import json { Json }
 import storage
+import widgets/toasts
 import ../rules/backward { salary_for }
 import ../rules/corners { corners_for }
 import ../rules/cutoffs { cutoffs_for }
-import ../rules/money { Cents, Rate, dollar, percent }
+import ../rules/money { Cents, Rate, dollar, max_cents, percent }
 import ../rules/payslip { Worker }
 import ../rules/raises { Raise }
 import ../rules/reliefs { Children }
 import ../rules/traps { traps_for }
+import ../wording { shared_limit }
 import ./law
 
 // The figure that was entered last stays put, and the other is worked out from it.
 pub type Given = salary(Cents) | take_home(Cents)
+
+// A target goes with any bonus, since its salary is looked for in what the bonus leaves.
+fn Given.goes_with(self, bonus: Cents) -> Bool {
+  if self is :salary(entered) { entered + bonus <= max_cents } else { true }
+}
 
 pub data Entries {
   given: Given = :salary(59_000 * dollar),
   pension_rate: Rate = 5 * percent,
   children: Children = 2,
   raise: Raise = 2500 * dollar,
-}
+  bonus: Cents = 0,
+} where given.goes_with(bonus)
 
 pub Entries is Json
 
@@ -31,6 +39,7 @@ pub live worker = Worker {
   system: law.rules,
   pension_rate: @entries.pension_rate,
   children: @entries.children,
+  bonus: @entries.bonus,
 }
 
 pub live corners = corners_for(@worker)
@@ -49,8 +58,22 @@ pub fn would_be_lost_to(others: Entries) -> Bool {
   @entries != (Entries {}) and @entries != others
 }
 
+// The fields keep to the limit, but another tab may have taken up the room that they counted on.
+fn set_pay(given: Given? = none, bonus: Cents? = none) -> ignorable Bool {
+  does_fit = @saved.change(it => {
+    (next_given, next_bonus) = (given else it.given, bonus else it.bonus)
+    if not next_given.goes_with(next_bonus) { return false }
+    it = Entries { ..it, given: next_given, bonus: next_bonus }
+    true
+  })
+
+  if not does_fit { toasts.show("That wasn't done. {shared_limit}") }
+  does_fit
+}
+
 pub fn set_entries(all: Entries) { @saved.set(all) }
-pub fn set_given(given: Given) { @saved.change(it => it.given = given) }
+pub fn set_given(given: Given) { set_pay(given: given) }
+pub fn set_bonus(cents: Cents) { set_pay(bonus: cents) }
 pub fn set_salary(cents: Cents) { set_given(:salary(cents)) }
 pub fn set_target(cents: Cents) { set_given(:take_home(cents)) }
 pub fn set_pension_rate(rate: Rate) { @saved.change(it => it.pension_rate = rate) }
@@ -58,7 +81,7 @@ pub fn set_children(count: Children) { @saved.change(it => it.children = count) 
 pub fn set_raise(cents: Raise) { @saved.change(it => it.raise = cents) }
 
 pub fn set_job(cents: Cents, pension_rate: Rate) {
-  @saved.change(it => it = Entries { ..it, given: :salary(cents), pension_rate })
+  if set_pay(given: :salary(cents)) { set_pension_rate(pension_rate) }
 }
 
 pub fn go_to_best_salary() {

@@ -1,8 +1,10 @@
 // The fields at the top of the page.
 import icons { Icon }
 import ../notation { exact_dollars, dollars }
+import ../rules/money { max_cents }
 import ../rules/reliefs { Children, max_children }
 import ../state/pay
+import ../wording { shared_limit }
 import ./number_field { LiveField, NumberField }
 
 pub view Calculator() {
@@ -13,7 +15,13 @@ pub view Calculator() {
   <section class="calculator" id="calculator" aria-label="Your pay">
     <label class="large salary">
       "Yearly salary"
-      <PayField label="Yearly salary" number={pay.salary} on.enter={pay.set_salary(value)}/>
+      <PayField
+        label="Yearly salary"
+        number={pay.salary}
+        most={pay.worker.top_salary()}
+        why_no_more={shared_limit}
+        on.enter={pay.set_salary(value)}
+      />
       <small id="salary-note">{salary_note(pay.salary, @in_hand, @is_backward)}</small>
     </label>
     <label>
@@ -35,6 +43,7 @@ pub view Calculator() {
         for count in 0..=max_children { <option value={count}>"{count}"</option> }
       </select>
     </label>
+    <Extras/>
     <span class="direction" class.backward={@is_backward}><Icon name={icons.arrow_right}/></span>
     <label class="large take-home">
       "Take-home pay"
@@ -47,13 +56,38 @@ pub view Calculator() {
   </section>
 }
 
+view Extras() {
+  live entered_salary = if pay.entries.given is :salary(entered) { entered } else { 0 }
+
+  <div class="extras">
+    <label>
+      "Bonus"
+      <LiveField
+        label="Bonus"
+        number={pay.entries.bonus}
+        most={max_cents - @entered_salary}
+        why_no_more={shared_limit}
+        on.enter={pay.set_bonus(value)}
+      />
+    </label>
+  </div>
+}
+
 // This is like a LiveField, but abandoning an edit also restores which way the page was working.
-view PayField(label: Str, number: Int?, on.enter: Int) {
+view PayField(
+  label: Str,
+  number: Int?,
+  most: Int = max_cents,
+  why_no_more: Str = "",
+  on.enter: Int,
+) {
   var before = pay.entries.given
 
   <NumberField
     label={label}
     number={number}
+    most={most}
+    why_no_more={why_no_more}
     on.begin={@before = pay.entries.given}
     on.preview={on.enter(value)}
     on.abandon={pay.set_given(@before)}

@@ -51,7 +51,7 @@ pub view Editor(on.close) {
       </div>
     </header>
     <p class="note">
-      "Amounts are yearly, and income is salary less pension. An entry applies when you press Enter or leave its field."
+      "Amounts are yearly, and income is salary plus bonus, less pension. An entry applies when you press Enter or leave its field."
     </p>
     <Allowances/>
     <Bands/>
@@ -107,7 +107,7 @@ view Bands() {
 view Contributions() {
   <Group
     title="Contributions"
-    hint="These are charged on salary, up to a cap."
+    hint="These are charged on salary and bonus, up to a cap."
     add_label="Add a contribution"
     can_add={law.rules.contributions.size < max_rules}
     on.add={law.change(it => it.contributions.push(new_contribution))}

@@ -22,8 +22,9 @@ pub view Landscape(salary: Cents) {
 
   live landmarks =
     pay.cutoffs.map(cutoff => cutoff.salary) + pay.traps.map(trap => trap.recovery else trap.edge)
+  live top = pay.worker.top_salary()
   live across = @held
-    else if @is_close_up { close_up(salary) } else { overview(salary, @landmarks) }
+    else if @is_close_up { close_up(salary, @top) } else { overview(salary, @landmarks, @top) }
 
   <section class="card" id="landscape">
     <header>
@@ -66,6 +67,9 @@ view Verdict(salary: Cents) {
     />
     <span id="verdict" role="status">
       match kept_of(pay.worker, salary, @raise) {
+        none
+          if pay.worker.bonus
+            > 0 => "would take salary and bonus past {dollars(max_cents)}, which is this page's limit."
         none => "would go past {dollars(max_cents)}, which is this page's limit."
         some(kept) if kept < 0 => {
           "leaves you " <strong class="loss">"{dollars(-kept)} worse off"</strong> "."
@@ -126,7 +130,8 @@ view Hazards(across: Scale, has_labels: Bool = false) {
   live cutoffs = pay.cutoffs.filter(cutoff => across.has(cutoff.salary))
 
   for trap in pay.traps key trap.edge {
-    (from, to) = (max(trap.edge, across.low), min(trap.recovery else max_cents, across.high))
+    (from, to) =
+      (max(trap.edge, across.low), min(trap.recovery else pay.worker.top_salary(), across.high))
     if from >= to { continue }
     <div
       class="trap"

@@ -4,12 +4,14 @@ import ../rules/money { full_rate, max_cents }
 
 // A field for an amount or a rate, which only ever sends a number that's within its limits. An edit
 // sends `on.begin`, then `on.preview` at each key, and ends with `on.enter` or `on.abandon`.
+// `why_no_more` is added to the refusal of a number that's over `most`.
 pub view NumberField(
   label: Str,
   number: Int?,
   unit: Unit = :dollars,
   least: Int = 0,
   most: Int = max_cents,
+  why_no_more: Str = "",
   on.begin,
   on.preview: Int,
   on.enter: Int,
@@ -62,7 +64,9 @@ pub view NumberField(
     }
 
     limits = "from {unit.write(least)} to {unit.write(@highest)}"
-    "{label} takes a number {limits}, with up to two decimals."
+    refusal = "{label} takes a number {limits}, with up to two decimals."
+    is_over = unit.read(text) is some(entered) and entered > @highest
+    if is_over and not why_no_more.is_empty() { "{refusal} {why_no_more}" } else { refusal }
   }
 
   <span class="input">
@@ -91,6 +95,7 @@ pub view LiveField(
   unit: Unit = :dollars,
   least: Int = 0,
   most: Int = max_cents,
+  why_no_more: Str = "",
   on.enter: Int,
 ) {
   var before = number
@@ -101,6 +106,7 @@ pub view LiveField(
     unit={unit}
     least={least}
     most={most}
+    why_no_more={why_no_more}
     on.begin={@before = number}
     on.preview={on.enter(value)}
     on.abandon={on.enter(@before)}

@@ -47,7 +47,7 @@ pub view ContributionFields(rule: Contribution, on.edit: Contribution, on.remove
       <RemoveButton name={rule.name} on.remove={on.remove()}/>
     </div>
     <label>
-      "On salary from"
+      "On pay from"
       <NumberField
         label="{rule.name} start"
         number={rule.band.from}

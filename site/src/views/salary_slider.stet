@@ -1,7 +1,7 @@
 // Makes the charts inside it into one large slider for the salary.
 import ../charts/scale { Scale }
 import ../notation { dollars }
-import ../rules/money { Cents, dollar, max_cents }
+import ../rules/money { Cents, dollar }
 import ../state/pay
 
 const key_step = 500 * dollar
@@ -10,6 +10,8 @@ const key_step = 500 * dollar
 pub view SalarySlider(salary: Cents, across: Scale, edit held: Scale?, children: view()) {
   var hover: F64? = none
   var before_drag = pay.entries.given
+
+  live top = pay.worker.top_salary()
 
   fn grab(pointer: PointerEvent) {
     // A second finger is part of the same touch.
@@ -22,7 +24,7 @@ pub view SalarySlider(salary: Cents, across: Scale, edit held: Scale?, children:
   fn follow(pointer: PointerEvent) {
     fraction = pointer.x / pointer.width
     @hover = if @held is none { fraction } else { none }
-    if @held is some(axis) { pay.set_salary(axis.value_near(fraction)) }
+    if @held is some(axis) { pay.set_salary(min(axis.value_near(fraction), @top)) }
   }
 
   // The browser cancels a touch that turns out to scroll or zoom, which shouldn't change anything.
@@ -30,9 +32,7 @@ pub view SalarySlider(salary: Cents, across: Scale, edit held: Scale?, children:
     if @held.take() is not none { pay.set_given(@before_drag) }
   }
 
-  fn nudge(steps: Int) {
-    pay.set_salary((salary + steps * key_step).clamp(0, max_cents))
-  }
+  fn nudge(steps: Int) { pay.set_salary((salary + steps * key_step).clamp(0, @top)) }
 
   <div
     class="slider"
@@ -40,7 +40,7 @@ pub view SalarySlider(salary: Cents, across: Scale, edit held: Scale?, children:
     tabindex="0"
     aria-label="Salary on the curves"
     aria-valuemin="0"
-    aria-valuemax={max_cents / dollar}
+    aria-valuemax={@top / dollar}
     aria-valuenow={salary / dollar}
     aria-valuetext={dollars(salary)}
     on.pointerdown={grab(event)}
@@ -54,7 +54,7 @@ pub view SalarySlider(salary: Cents, across: Scale, edit held: Scale?, children:
     children()
     <Marker class="you" place={across.place(salary)}>{dollars(salary)}</Marker>
     if @hover is some(fraction) {
-      pointed = across.value_near(fraction)
+      pointed = min(across.value_near(fraction), @top)
       <Marker class="pointed" place={across.place(pointed)}>
         "{dollars(pointed)} takes home {dollars(pay.worker.take_home(pointed))}"
       </Marker>

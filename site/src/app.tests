@@ -75,7 +75,10 @@ test "under full-size rules, all that stops is listed and flagged, however far o
 
 test "each entry applies as it's typed, so leaving it moves nothing, and Escape takes it back" {
   tab = open_tab("/")
-  fields = ["Yearly salary", "Pension", "Bonus", "Take-home pay", "Next raise"]
+  fields = [
+    "Yearly salary", "Pension", "Bonus", "Employer match", "Job costs", "Take-home pay",
+    "Next raise",
+  ]
   expect tab.count(css("main [inputmode]")) == fields.size
 
   before = tab.texts(css("main"))
@@ -90,7 +93,7 @@ test "each entry applies as it's typed, so leaving it moves nothing, and Escape 
 type Use = click(button: Text) | fill(field: Text, ending: Text)
 
 test "no control saves over work that its tab hasn't heard of" {
-  set_time_limit(2m)
+  set_time_limit(5m)
   tab = open_tab("/")
   for button in ["Edit the rules", "Add a band", "Add a credit", "Undo"] { tab.click(button) }
   tab.type("Yearly salary", "62500")
@@ -121,6 +124,8 @@ test "no control saves over work that its tab hasn't heard of" {
     :fill("Take-home pay", "escape"),
     :fill("Pension", "escape"),
     :fill("Bonus", "escape"),
+    :fill("Employer match", "enter"),
+    :fill("Job costs", "enter"),
     :fill("Next raise", "enter"),
   ) {
     :click(button) => tab.click(button)

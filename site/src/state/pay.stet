@@ -5,6 +5,7 @@ import widgets/toasts
 import ../rules/backward { salary_for }
 import ../rules/corners { corners_for }
 import ../rules/cutoffs { cutoffs_for }
+import ../rules/jobs { Job }
 import ../rules/money { Cents, Rate, dollar, max_cents, percent }
 import ../rules/payslip { Worker }
 import ../rules/raises { Raise }
@@ -27,6 +28,8 @@ pub data Entries {
   children: Children = 2,
   raise: Raise = 2500 * dollar,
   bonus: Cents = 0,
+  match_rate: Rate = 0,
+  costs: Cents = 0,
 } where given.goes_with(bonus)
 
 pub Entries is Json
@@ -42,6 +45,7 @@ pub live worker = Worker {
   bonus: @entries.bonus,
 }
 
+pub live job = Job { worker: @worker, match_rate: @entries.match_rate, costs: @entries.costs }
 pub live corners = corners_for(@worker)
 pub live cutoffs = cutoffs_for(@worker)
 pub live traps = traps_for(@worker)
@@ -77,6 +81,8 @@ pub fn set_bonus(cents: Cents) { set_pay(bonus: cents) }
 pub fn set_salary(cents: Cents) { set_given(:salary(cents)) }
 pub fn set_target(cents: Cents) { set_given(:take_home(cents)) }
 pub fn set_pension_rate(rate: Rate) { @saved.change(it => it.pension_rate = rate) }
+pub fn set_match_rate(rate: Rate) { @saved.change(it => it.match_rate = rate) }
+pub fn set_costs(cents: Cents) { @saved.change(it => it.costs = cents) }
 pub fn set_children(count: Children) { @saved.change(it => it.children = count) }
 pub fn set_raise(cents: Raise) { @saved.change(it => it.raise = cents) }
 

@@ -17,7 +17,7 @@ pub action copy_link() {
 
   code = codec.base64_url(json.encode(Shared { rules: law.rules, entries: pay.entries }))
   if await Clipboard.write("{window.location.origin}{window.location.pathname}#{code}") {
-    toasts.show("The link is copied. It has these rules, and your pay, pension and children.")
+    toasts.show("The link is copied. It has these rules, your job's terms and your children.")
   } else {
     toasts.show("This browser wouldn't copy the link.", kind: :error)
   }

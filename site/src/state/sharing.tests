@@ -11,9 +11,7 @@ fn shared_link() -> Text {
   tab.click("Edit the rules")
   enter(tab, "Band 1 rate", "0")
   enter(tab, "Yearly salary", "58000")
-  tab.click("Copy a link")
-  copied = tab.copied() else panic("nothing was copied")
-  "/#{copied.cut('#').1 else panic("the link has no fragment")}"
+  helpers.copy_link(tab)
 }
 
 test "a link brings the rules and the pay to another browser, once" {
@@ -53,6 +51,9 @@ test "whatever someone has made their own, a link names it and saves nothing unt
     (["Yearly salary"], "entries"),
     (["Take-home pay"], "entries"),
     (["Pension"], "entries"),
+    (["Bonus"], "entries"),
+    (["Employer match"], "entries"),
+    (["Job costs"], "entries"),
     (["Children"], "entries"),
     (["Next raise"], "entries"),
     (["Health fund rate"], "rules"),
@@ -78,6 +79,14 @@ test "a link that has already been sent still opens" {
     + `"entries":{"given":{"take_home":3140000},"pension_rate":0,"children":3,"raise":250000}}`
   tab = open_tab("/#{codec.base64_url(sent)}")
   expect tab.value("Yearly salary") == "40,000" and tab.is_visible("Crèche??? stops")
+  expect ["Bonus", "Employer match", "Job costs"].map(field => tab.value(field)) == ["0", "0", "0"]
+}
+
+test "a link brings the bonus" {
+  sender = open_tab("/", browser: "sender")
+  enter(sender, "Bonus", "3000")
+  tab = open_tab(helpers.copy_link(sender))
+  expect tab.value("Bonus") == "3,000" and tab.value("Take-home pay") == "48,270"
 }
 
 test "a link that's cut short changes nothing, and says so" {

@@ -17,14 +17,19 @@ label :global(.input input) { font: inherit; height: 100% }
 .take-home :global(.input input) { color: var(--kept) }
 select:focus-visible, label :global(.input:focus-within) { outline: 2px solid #ffd98a; outline-offset: 2px }
 
-.extras { display: grid; grid-template-columns: repeat(3, minmax(0, 1fr)); gap: 0.75rem 1rem; grid-area: 2 / 1 / auto / 4 }
+.extras { grid-area: 2 / 1 / auto / 4; display: grid; grid-template-columns: repeat(auto-fit, minmax(8rem, 1fr)); gap: 0.75rem 1rem; align-items: start }
 .extras label :global(.input) { height: 2.3rem; font-size: 1rem }
+
+#measures { grid-area: 2 / 5; display: grid; grid-template-columns: 1fr auto; gap: 0.25rem 0.75rem; align-items: baseline; margin: 0 }
+dt, dd { margin: 0; color: inherit; font: inherit }
+dt small { display: inline-block }
+dd { font-size: 1.05rem; font-weight: 600; text-align: end; font-variant-numeric: tabular-nums; white-space: nowrap }
 
 .direction { display: grid; margin-top: 2.4rem; font-size: 1.5rem; color: #ffd98a; transition: rotate 0.25s }
 .direction.backward { rotate: 180deg }
 
 @container (width < 44rem) {
   .calculator { grid-template-columns: 1fr 1fr; padding: 1rem }
-  .large, .extras { grid-area: auto / 1 / auto / -1 }
+  .large, .extras, #measures { grid-area: auto / 1 / auto / -1 }
   .direction { display: none }
 }

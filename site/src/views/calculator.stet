@@ -1,7 +1,8 @@
 // The fields at the top of the page.
 import icons { Icon }
 import ../notation { exact_dollars, dollars }
-import ../rules/money { max_cents }
+import ../rules/jobs { Measure }
+import ../rules/money { Cents, max_cents }
 import ../rules/reliefs { Children, max_children }
 import ../state/pay
 import ../wording { shared_limit }
@@ -53,6 +54,7 @@ pub view Calculator() {
         if @is_backward { "This is your target." } else { "Or type a target." }
       </small>
     </label>
+    if pay.salary is some(salary) { <Measures salary={salary}/> }
   </section>
 }
 
@@ -69,8 +71,35 @@ view Extras() {
         why_no_more={shared_limit}
         on.enter={pay.set_bonus(value)}
       />
+      <small>"Each year."</small>
+    </label>
+    <label>
+      "Employer match"
+      <LiveField
+        label="Employer match"
+        unit={:percent}
+        number={pay.entries.match_rate}
+        on.enter={pay.set_match_rate(value)}
+      />
+      <small>"Up to your rate."</small>
+    </label>
+    <label>
+      "Job costs"
+      <LiveField label="Job costs" number={pay.entries.costs} on.enter={pay.set_costs(value)}/>
+      <small>"Each year, such as fares."</small>
     </label>
   </div>
+}
+
+view Measures(salary: Cents) {
+  <dl id="measures">
+    <dt>"Employer pays " <small>"into your pension"</small></dt>
+    <dd>{dollars(pay.job.employer_payment(salary))}</dd>
+    for measure in Measure.all {
+      <dt>"{measure.title} " <small>{measure.summary}</small></dt>
+      <dd>{dollars(pay.job.value(measure, salary))}</dd>
+    }
+  </dl>
 }
 
 // This is like a LiveField, but abandoning an edit also restores which way the page was working.

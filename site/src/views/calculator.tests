@@ -1,4 +1,5 @@
 import test_tabs { css, open_tab }
+import ./helpers { copy_link, enter }
 
 with test_tabs
 
@@ -83,4 +84,48 @@ test "Escape takes back its own entry, and no other" {
   second.type("Children", "5")
   first.press("escape")
   expect second.value("Pension") == "5" and second.value("Children") == "5"
+}
+
+test "the match and job costs change the two measures, and never the take-home pay" {
+  tab = open_tab("/")
+  expect tab.texts(css("#measures dd")) == ["$0", "$50,120", "$53,070"]
+  tab.type("Employer match", "4")
+  tab.type("Job costs", "1,200")
+  expect tab.value("Take-home pay") == "50,120"
+  expect tab.texts(css("#measures dt")) == [
+    "Employer pays into your pension",
+    "Cash left after job costs",
+    "Total value with both pension payments",
+  ]
+  expect tab.texts(css("#measures dd")) == ["$2,360", "$48,920", "$54,230"]
+
+  tab.type("Pension", "3")
+  linked = open_tab(copy_link(tab), browser: "fresh")
+  tab.reload()
+  for page in [tab, linked] {
+    expect page.value("Take-home pay") == "47,418"
+    expect page.texts(css("#measures dd")) == ["$1,770", "$46,218", "$49,758"]
+  }
+}
+
+test "the measures are those of the salary that's found, and may be negative" {
+  tab = open_tab("/")
+  tab.type("Job costs", "2,000,000")
+  tab.type("Take-home pay", "50,000")
+  expect tab.texts(css("#measures dd")) == ["$0", "−$1,949,999.68", "−$1,947,058.48"]
+  tab.type("Take-home pay", "1,900,000")
+  expect tab.count(css("#measures dd")) == 0
+}
+
+test "a match or job costs that can't be used leave the page as it was" {
+  tab = open_tab("/")
+  before = tab.texts(css("main"))
+  (field, text, reason) = each(
+    ("Employer match", "101", "from 0% to 100%"),
+    ("Job costs", "12,50", "Commas are for thousands"),
+    ("Job costs", "2,000,000.01", "from $0 to $2,000,000"),
+  )
+  enter(tab, field, text)
+  expect tab.has_text(css(".toast"), reason)
+  expect tab.value(field) == "0" and tab.texts(css("main")) == before
 }

@@ -37,6 +37,7 @@ test "a decimal comma is refused with its reason, and the page goes back to how 
     ("Yearly salary", "59000,"),
     ("Yearly salary", "1.2,500k"),
     ("Take-home pay", "4000,50"),
+    ("Bonus", "3000,50"),
     ("Next raise", "100,50"),
     ("Child credit amount", "1800,50"),
   ] {

@@ -1,0 +1,39 @@
+// What a job is worth beyond its take-home pay.
+import json { Json }
+import ./money { Cents, Rate, rate_on, share }
+import ./payslip { Worker }
+
+pub table Measure | title: Str    | summary: Str {
+  cash_left       | "Cash left"   | "after job costs"
+  total_value     | "Total value" | "with both pension payments"
+}
+
+pub Measure is Json
+
+// The match and the costs are kept out of the Worker, so that no payslip can depend on them.
+pub data Job { worker: Worker, match_rate: Rate = 0, costs: Cents = 0 }
+
+pub fn Job.employer_payment(self, salary: Cents) -> Cents {
+  claim result == min(rate_on(salary, @match_rate), rate_on(salary, @worker.pension_rate))
+
+  share(salary, min(@match_rate, @worker.pension_rate))
+}
+
+pub fn Job.value(self, measure: Measure, salary: Cents) -> Int {
+  require salary <= @worker.top_salary()
+  claim never panics
+
+  spec saved = if measure == :cash_left {
+    0
+  } else {
+    @worker.pension(salary) + @employer_payment(salary)
+  }
+
+  claim result + @costs == @worker.take_home(salary) + saved
+
+  cash_left = @worker.take_home(salary) - @costs
+  match measure {
+    :cash_left => cash_left
+    :total_value => cash_left + @worker.pension(salary) + @employer_payment(salary)
+  }
+}

@@ -1,6 +1,7 @@
 import json
 import test_tabs { BrowserTab, css, open_tab }
 import ./rules/countries { Country }
+import ./rules/jobs { Terms }
 import ./rules/money { max_cents }
 import ./rules/payslip { Worker }
 import ./rules/samples { Toy, full_size_worker }
@@ -102,8 +103,8 @@ test "no control saves over work that its tab hasn't heard of" {
   var rules = Country.cliffland.system()
   rules.contributions[0].name = "Their fund"
   var offers = Shortlist()
-  offers.add(62_500_00, 500)
-  offers.add(70_000_00, 0)
+  offers.add(Terms { salary: 62_500_00, pension_rate: 500 })
+  offers.add(Terms { salary: 70_000_00 })
   offers.rename(2, "Their offer")
   tab.store(:local, "rules", json.encode(rules), is_heard: false)
   tab.store(:local, "offers", json.encode(offers), is_heard: false)

@@ -1,7 +1,9 @@
 // What a job is worth beyond its take-home pay.
 import json { Json }
-import ./money { Cents, Rate, rate_on, share }
+import ./money { Cents, Rate, max_cents, rate_on, share }
 import ./payslip { Worker }
+import ./reliefs { Children }
+import ./system { System }
 
 pub table Measure | title: Str    | summary: Str {
   cash_left       | "Cash left"   | "after job costs"
@@ -36,4 +38,18 @@ pub fn Job.value(self, measure: Measure, salary: Cents) -> Int {
     :cash_left => cash_left
     :total_value => cash_left + @worker.pension(salary) + @employer_payment(salary)
   }
+}
+
+// Two offers are the same just if their terms are.
+pub data Terms {
+  salary: Cents,
+  pension_rate: Rate = 0,
+  bonus: Cents = 0,
+  match_rate: Rate = 0,
+  costs: Cents = 0,
+} where salary + bonus <= max_cents
+
+pub fn Terms.job(self, system: System, children: Children) -> Job {
+  Terms { pension_rate, bonus, match_rate, costs, .. } = self
+  Job { worker: Worker { system, pension_rate, children, bonus }, match_rate, costs }
 }

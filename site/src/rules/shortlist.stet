@@ -1,10 +1,24 @@
 // Job offers that are kept to be weighed against each other.
 import fields
 import json { Json }
-import ./money { Cents, Rate }
+import ./jobs { Terms }
+import ./money { Cents, Rate, max_cents }
 import ./payslip { Worker }
 
-pub data Offer { id: Int, name: Text, salary: Cents, pension_rate: Rate }
+pub data Offer {
+  id: Int,
+  name: Text,
+  salary: Cents,
+  pension_rate: Rate,
+  bonus: Cents = 0,
+  match_rate: Rate = 0,
+  costs: Cents = 0,
+} where salary + bonus <= max_cents
+
+pub fn Offer.terms(self) -> Terms {
+  Offer { salary, pension_rate, bonus, match_rate, costs, .. } = self
+  Terms { salary, pension_rate, bonus, match_rate, costs }
+}
 
 pub type Shortlist { pub readonly offers: List<Offer> = [], last_id: Int = 0 }
   // No two offers share an id, so renaming or removing one never touches another.
@@ -17,22 +31,20 @@ pub Shortlist is Json
 
 pub fn Shortlist.new() -> Shortlist { Shortlist {} }
 
-pub fn Shortlist.has(self, salary: Cents, pension_rate: Rate) -> Bool {
-  @offers.any(offer => offer.salary == salary and offer.pension_rate == pension_rate)
-}
+pub fn Shortlist.has(self, terms: Terms) -> Bool { @offers.any(offer => offer.terms() == terms) }
 
-pub fn Shortlist.add(edit self, salary: Cents, pension_rate: Rate) {
-  spec is_new = every offer in old @offers {
-    (offer.salary, offer.pension_rate) != (salary, pension_rate)
-  }
+pub fn Shortlist.add(edit self, terms: Terms) {
+  spec is_new = every offer in old @offers { offer.terms() != terms }
 
   claim @offers.size == old @offers.size + (if is_new { 1 } else { 0 })
   claim @offers[..old @offers.size] == old @offers
-  claim any offer in @offers { (offer.salary, offer.pension_rate) == (salary, pension_rate) }
+  claim any offer in @offers { offer.terms() == terms }
 
-  if @has(salary, pension_rate) { return }
+  if @has(terms) { return }
+  Terms { salary, pension_rate, bonus, match_rate, costs } = terms
   @last_id += 1
-  @offers.push(Offer { id: @last_id, name: "Offer {@last_id}", salary, pension_rate })
+  name = "Offer {@last_id}"
+  @offers.push(Offer { id: @last_id, name, salary, pension_rate, bonus, match_rate, costs })
 }
 
 pub fn Shortlist.rename(edit self, id: Int, name: Str) {
@@ -65,18 +77,15 @@ fn Removal.goes_before(self, other: Offer) -> Bool {
   @after.any(it => it.id == other.id) or other.id > @offer.id
 }
 
-// Whether the other offer has the same salary and pension, and has been kept since the removal.
+// Whether the other offer has the same terms, and has been kept since the removal.
 fn Removal.is_replaced_by(self, other: Offer) -> Bool {
-  (other.salary, other.pension_rate) == (@offer.salary, @offer.pension_rate)
-    and not @before.has(other)
-    and not @after.has(other)
+  other.terms() == @offer.terms() and not @before.has(other) and not @after.has(other)
 }
 
 // Returns false if the offer has been replaced.
 pub fn Shortlist.put_back(edit self, removal: Removal) -> Bool {
   spec is_kept_again = any other in old @offers {
-    other.salary == removal.offer.salary
-      and other.pension_rate == removal.offer.pension_rate
+    other == (Offer { ..removal.offer, id: other.id, name: other.name })
       and not (removal.before + removal.after).has(other)
   }
 
@@ -122,6 +131,7 @@ pub fn Shortlist.outcomes(self, worker: Worker) -> List<Outcome> {
       system: worker.system,
       pension_rate: offer.pension_rate,
       children: worker.children,
+      bonus: offer.bonus,
     }
 
     result[at].offer == offer
@@ -139,7 +149,7 @@ pub fn Shortlist.outcomes(self, worker: Worker) -> List<Outcome> {
   }
 
   outcomes = @offers.map(offer => {
-    hired = Worker { ..worker, pension_rate: offer.pension_rate }
+    hired = offer.terms().job(worker.system, worker.children).worker
     Outcome {
       offer,
       pension: hired.pension(offer.salary),

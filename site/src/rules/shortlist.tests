@@ -20,7 +20,7 @@ test "offers come and go as if each kept its row, and Remove only hid it" (uses:
     shown = rows.filter(row => not hidden.has(row.id))
     match use {
       :keep(salary) => {
-        list.add(salary, 0)
+        list.add(Terms { salary })
         id = rows.size + 1
         if shown.all(row => row.salary != salary) {
           rows.push(Offer { id, name: "Offer {id}", salary, pension_rate: 0 })
@@ -51,10 +51,17 @@ test "offers come and go as if each kept its row, and Remove only hid it" (uses:
 
 test "an offer is put back even if the list has started afresh, and its id has been taken" {
   var list = Shortlist()
-  list.add(100, 0)
+  list.add(Terms { salary: 100 })
   removal = list.remove(1) else panic("nothing was removed")
   list = Shortlist()
-  list.add(100, 500)
+  list.add(Terms { salary: 100, pension_rate: 500 })
   expect list.put_back(removal)
   expect list.offers.map(offer => (offer.id, offer.pension_rate)) == [(1, 500), (2, 0)]
+}
+
+test "a saved offer is read just if its salary and bonus are within the limit" {
+  saved =
+    `{"offers":[{"id":1,"name":"A","salary":199999999,"pension_rate":0,"bonus":B}],"last_id":1}`
+  expect json.try_decode<Shortlist>(saved.replace("B", "1")) is not none
+  expect json.try_decode<Shortlist>(saved.replace("B", "2")) is none
 }

@@ -5,7 +5,7 @@ import widgets/toasts
 import ../rules/backward { salary_for }
 import ../rules/corners { corners_for }
 import ../rules/cutoffs { cutoffs_for }
-import ../rules/jobs { Job }
+import ../rules/jobs { Job, Terms }
 import ../rules/money { Cents, Rate, dollar, max_cents, percent }
 import ../rules/payslip { Worker }
 import ../rules/raises { Raise }
@@ -56,6 +56,14 @@ pub live salary: Cents? = match @entries.given {
   :take_home(target) => salary_for(@worker, target)
 }
 
+pub live terms = @salary.map(found => Terms {
+  salary: found,
+  pension_rate: @entries.pension_rate,
+  bonus: @entries.bonus,
+  match_rate: @entries.match_rate,
+  costs: @entries.costs,
+})
+
 // Whether someone has entries of their own that aren't these, even ones that this tab has missed.
 pub fn would_be_lost_to(others: Entries) -> Bool {
   @saved.read_again()
@@ -86,7 +94,13 @@ pub fn set_costs(cents: Cents) { @saved.change(it => it.costs = cents) }
 pub fn set_children(count: Children) { @saved.change(it => it.children = count) }
 pub fn set_raise(cents: Raise) { @saved.change(it => it.raise = cents) }
 
-pub fn set_job(cents: Cents, pension_rate: Rate) {
+pub fn set_terms(all: Terms) {
+  Terms { pension_rate, bonus, match_rate, costs, .. } = all
+  given = Given.salary(all.salary)
+  @saved.change(it => it = Entries { ..it, given, pension_rate, bonus, match_rate, costs })
+}
+
+pub fn set_salary_and_pension(cents: Cents, pension_rate: Rate) {
   if set_pay(given: :salary(cents)) { set_pension_rate(pension_rate) }
 }
 

@@ -11,9 +11,8 @@ import ./rule_fields { NameField, RemoveButton }
 live saved = storage.slot("offers", Shortlist())
 
 fn keep_offer() {
-  salary = pay.salary else return
-  pension_rate = pay.entries.pension_rate
-  @saved.change(it => it.add(salary, pension_rate))
+  terms = pay.terms else return
+  @saved.change(it => it.add(terms))
 }
 
 // Each removal has its own Undo, which waits until it's used or dismissed.
@@ -24,18 +23,17 @@ action remove_offer(id: Int) {
   name = "“{removal.offer.name}”"
   is_undone = await toasts.show_with_button("{name} was removed.", "Undo", duration: 0s)
   if is_undone and not @saved.change(it => it.put_back(removal)) {
-    toasts.show("{name} wasn't put back. Another offer has its salary and pension.")
+    toasts.show("{name} wasn't put back. Another offer has the same terms.")
   }
 }
 
 fn show(outcome: Outcome) {
-  pay.set_job(outcome.offer.salary, outcome.offer.pension_rate)
+  pay.set_terms(outcome.offer.terms())
   Window.scroll_into_view("calculator")
 }
 
 pub view Offers() {
-  live can_keep =
-    pay.salary is some(salary) and not @saved.value.has(salary, pay.entries.pension_rate)
+  live can_keep = pay.terms is some(terms) and not @saved.value.has(terms)
   live columns = [
     data_table.column("offer.name", "Offer"),
     data_table.column("offer.salary", "Salary"),
@@ -58,7 +56,7 @@ pub view Offers() {
     </header>
     if @outcomes.is_empty() {
       <p class="note">
-        "Keep this salary and pension, and then enter another, to see which leaves more in hand."
+        "Keep this salary with its pension, bonus, match and costs. Then enter another, to see which is worth more."
       </p>
     } else {
       <data_table.Table table={@table} label="Offers" class="in-pane" style.max-height="80vh">

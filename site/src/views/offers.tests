@@ -1,10 +1,19 @@
 import json
 import test_tabs { BrowserTab, css, in_row, open_tab, wait }
+import ../rules/jobs { Terms }
 import ./helpers { enter }
 
 with test_tabs
 
 const keep = "Keep this salary as an offer"
+const term_fields: List<Text> = ["Yearly salary", "Pension", "Bonus", "Employer match", "Job costs"]
+
+fn keep_terms(tab: BrowserTab, terms: [Str]) {
+  for at, field in term_fields { tab.type(field, terms[at]) }
+  tab.click(keep)
+}
+
+fn entered_terms(tab: BrowserTab) -> List<Text> { term_fields.map(field => tab.value(field)) }
 
 fn with_two_offers() -> BrowserTab {
   tab = open_tab("/")
@@ -100,11 +109,11 @@ test "Undo puts a removed offer back in its place and saves it, and reverses not
   }
 }
 
-test "Undo adds nothing if the same salary and pension have been kept since, and says so" {
+test "Undo adds nothing if the same terms have been kept since, and says so" {
   tab = open_tab("/")
   for button in [keep, "Remove Offer 1", keep, "Undo"] { tab.click(button) }
   expect names(tab) == ["Offer 2"]
-  expect tab.is_visible("“Offer 1” wasn't put back. Another offer has its salary and pension.")
+  expect tab.is_visible("“Offer 1” wasn't put back. Another offer has the same terms.")
 }
 
 test "whichever offers are removed, undoing that in any order leaves what's saved as it was" {
@@ -163,7 +172,7 @@ test "on a phone, many Undos with long names stay in reach, and leave most of th
   set_time_limit(2m)
   var list = Shortlist()
   for id in 1..=16 {
-    list.add(id * 1000_00, 0)
+    list.add(Terms { salary: id * 1000_00 })
     list.rename(id, "{id}".pad_end(40, fill: 'W'))
   }
 
@@ -178,4 +187,28 @@ test "on a phone, many Undos with long names stay in reach, and leave most of th
   }
 
   expect names(tab) == [list.offers[0].name, list.offers[15].name]
+}
+
+test "any one term makes another offer, for keeping and for Undo, and Show brings back all five" {
+  set_time_limit(2m)
+  tab = open_tab("/")
+  keep_terms(tab, ["56,000", "6", "2,000", "3", "1,200"])
+  expect tab.is_disabled(keep)
+  tab.type(term_fields[each(0..5)], "9")
+  expect not tab.is_disabled(keep)
+  for button in ["Remove Offer 1", keep, "Undo"] { tab.click(button) }
+  tab.reload()
+  expect names(tab) == ["Offer 1", "Offer 2"]
+  tab.click("Show Offer 1")
+  expect entered_terms(tab) == ["56,000", "6", "2,000", "3", "1,200"]
+}
+
+test "Show goes straight from the largest salary to the largest bonus, and back" {
+  tab = open_tab("/")
+  keep_terms(tab, ["2,000,000", "5", "0", "0", "0"])
+  keep_terms(tab, ["0", "5", "2,000,000", "0", "0"])
+  tab.click("Show Offer 1")
+  expect entered_terms(tab) == ["2,000,000", "5", "0", "0", "0"]
+  tab.click("Show Offer 2")
+  expect entered_terms(tab) == ["0", "5", "2,000,000", "0", "0"]
 }

@@ -1,7 +1,7 @@
 .page { max-width: 86rem; margin-inline: auto; padding: 1.25rem clamp(0.75rem, 2.5vw, 2rem) 3rem }
 .masthead { display: flex; flex-wrap: wrap; gap: 0.75rem 1.5rem; align-items: center; justify-content: space-between; margin-bottom: 1rem }
 h1 { font-size: 1.9rem }
-main { container-type: inline-size; display: grid; grid-template-columns: minmax(0, 1fr); gap: 1rem; align-content: start }
+main { container: main / inline-size; display: grid; grid-template-columns: minmax(0, 1fr); gap: 1rem; align-content: start }
 .results { display: grid; grid-template-columns: minmax(0, 1fr); gap: 1rem }
 .details { display: flex; flex-wrap: wrap; gap: 1rem }
 .details > :global(.card) { flex: 1 1 20rem; min-width: 0 }

@@ -1,9 +1,12 @@
 // Job offers that are kept to be weighed against each other.
 import fields
 import json { Json }
-import ./jobs { Terms }
-import ./money { Cents, Rate, max_cents }
+import ./jobs { Measure, Terms }
+import ./money { Cents, Rate, max_cents, rate_on }
 import ./payslip { Worker }
+import ./reliefs { Children }
+import ./system { System }
+import ./traps { traps_for }
 
 pub data Offer {
   id: Int,
@@ -118,45 +121,72 @@ spec fn removed_and_put_back(list: Shortlist, id: Int) -> Shortlist {
   edited
 }
 
-// `behind` is how much less the offer takes home than the best one does.
-pub data Outcome { offer: Offer, pension: Cents, take_home: Int, behind: Int = 0 }
+// `behind` is the gap to the best offer, by the measure that they're compared by.
+pub data Outcome {
+  offer: Offer,
+  pension: Cents,
+  employer_payment: Cents,
+  take_home: Int,
+  cash_left: Int,
+  total_value: Int,
+  is_trapped: Bool,
+  behind: Int,
+}
+
 pub Outcome is fields.Fields
 
-// Each offer has its own pension, but they share the worker's tax system and children.
-pub fn Shortlist.outcomes(self, worker: Worker) -> List<Outcome> {
+spec fn Outcome.value(self, measure: Measure) -> Int {
+  if measure == :cash_left { @cash_left } else { @total_value }
+}
+
+spec fn has_own_figures(outcome: Outcome, system: System, children: Children) -> Bool {
+  Offer { salary, pension_rate, bonus, match_rate, costs, .. } = outcome.offer
+  outcome.take_home == Worker { system, pension_rate, children, bonus }.take_home(salary)
+    and outcome.pension == rate_on(salary, pension_rate)
+    and outcome.employer_payment == rate_on(salary, min(pension_rate, match_rate))
+    and outcome.cash_left == outcome.take_home - costs
+    and outcome.total_value == outcome.cash_left + outcome.pension + outcome.employer_payment
+}
+
+// Each offer has its own terms, but they share the tax system and the children.
+pub fn Shortlist.outcomes(
+  self,
+  system: System,
+  children: Children,
+  measure: Measure,
+) -> List<Outcome> {
   claim never panics
   claim result.size == @offers.size
   claim every at, offer in @offers {
-    hired = Worker {
-      system: worker.system,
-      pension_rate: offer.pension_rate,
-      children: worker.children,
-      bonus: offer.bonus,
-    }
-
-    result[at].offer == offer
-      and result[at].pension == hired.pension(offer.salary)
-      and result[at].take_home == hired.take_home(offer.salary)
+    result[at].offer == offer and has_own_figures(result[at], system, children)
   }
 
   // Making up what an offer is behind brings it level with some offer, and leaves none ahead of it.
   claim every outcome in result {
-    any best in result { outcome.take_home + outcome.behind == best.take_home }
+    any leader in result {
+      outcome.value(measure) + outcome.behind == leader.value(measure)
+    }
   }
 
   claim every outcome in result {
-    every other in result { outcome.take_home + outcome.behind >= other.take_home }
+    every other in result {
+      outcome.value(measure) + outcome.behind >= other.value(measure)
+    }
   }
 
-  outcomes = @offers.map(offer => {
-    hired = offer.terms().job(worker.system, worker.children).worker
+  values = @offers.map(offer => offer.terms().job(system, children).value(measure, offer.salary))
+  best = values.max() else return []
+  @offers.map(offer => {
+    (job, salary) = (offer.terms().job(system, children), offer.salary)
     Outcome {
       offer,
-      pension: hired.pension(offer.salary),
-      take_home: hired.take_home(offer.salary),
+      pension: job.worker.pension(salary),
+      employer_payment: job.employer_payment(salary),
+      take_home: job.worker.take_home(salary),
+      cash_left: job.value(:cash_left, salary),
+      total_value: job.value(:total_value, salary),
+      is_trapped: traps_for(job.worker).any(trap => trap.catches(job.worker, salary)),
+      behind: best - job.value(measure, salary),
     }
   })
-
-  best = outcomes.map(outcome => outcome.take_home).max() else return []
-  outcomes.map(outcome => Outcome { ..outcome, behind: best - outcome.take_home })
 }

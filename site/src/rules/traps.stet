@@ -20,6 +20,11 @@ pub fn Trap.has(self, salary: Cents) -> Bool {
   @edge < salary < (@recovery else max_cents + 1)
 }
 
+// Rounding can bring a salary inside a trap level with its edge, and then nothing is lost.
+pub fn Trap.catches(self, worker: Worker, salary: Cents) -> Bool {
+  @has(salary) and worker.take_home(salary) < worker.take_home(@edge)
+}
+
 spec fn is_real(worker: Worker, trap: Trap) -> Bool {
   if not trap.edge < trap.bottom <= worker.top_salary() { return false }
   best = worker.take_home(trap.edge)

@@ -37,11 +37,12 @@ pub Entries is Json
 live saved = storage.slot("entries", Entries {})
 
 pub live entries = @saved.value
+pub live children = @entries.children
 
 pub live worker = Worker {
   system: law.rules,
   pension_rate: @entries.pension_rate,
-  children: @entries.children,
+  children: @children,
   bonus: @entries.bonus,
 }
 

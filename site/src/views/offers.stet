@@ -3,12 +3,15 @@ import icons { Icon }
 import storage
 import extra/data_table
 import widgets/toasts
-import ../notation { exact_dollars, percentage, signed_dollars }
+import ../notation { dollars, exact_dollars, percentage, signed_dollars }
+import ../rules/jobs { Measure }
 import ../rules/shortlist { Outcome, Shortlist }
+import ../state/law
 import ../state/pay
 import ./rule_fields { NameField, RemoveButton }
 
 live saved = storage.slot("offers", Shortlist())
+live measure = storage.slot("measure", Measure.cash_left)
 
 fn keep_offer() {
   terms = pay.terms else return
@@ -39,10 +42,14 @@ pub view Offers() {
     data_table.column("offer.salary", "Salary"),
     data_table.column("pension", "Into the pension"),
     data_table.column("take_home", "Take-home"),
+    data_table.column("cash_left", Measure.cash_left.title),
+    data_table.column("total_value", Measure.total_value.title),
     data_table.column("behind", "Against the best"),
     data_table.actions_column("Actions", width: 128),
   ]
-  live outcomes = @saved.value.outcomes(pay.worker)
+
+  // This reads no entry that's typed, so a key never waits for the offers' searches.
+  live outcomes = @saved.value.outcomes(law.rules, pay.children, @measure.value)
   live table =
     data_table.table(@outcomes, outcome => "{outcome.offer.id}", @columns, is_paged: false)
 
@@ -59,11 +66,25 @@ pub view Offers() {
         "Keep this salary with its pension, bonus, match and costs. Then enter another, to see which is worth more."
       </p>
     } else {
+      <MeasureChoice/>
       <data_table.Table table={@table} label="Offers" class="in-pane" style.max-height="80vh">
         view cell(outcome, field) { <Cell outcome={outcome} field={field}/> }
       </data_table.Table>
     }
   </section>
+}
+
+view MeasureChoice() {
+  <div class="row">
+    <span id="compare-by">"Compare by"</span>
+    <div class="segmented" role="group" aria-labelledby="compare-by">
+      for choice in Measure.all {
+        <button aria-pressed={@measure.value == choice} on.click={@measure.set(choice)}>
+          {choice.title}
+        </button>
+      }
+    </div>
+  </div>
 }
 
 view Cell(outcome: Outcome, field: Str) {
@@ -74,16 +95,35 @@ view Cell(outcome: Outcome, field: Str) {
       name={offer.name}
       on.rename={@saved.change(it => it.rename(offer.id, value))}
     />
-    "offer.salary" => "{exact_dollars(offer.salary)}"
-    "pension" => "{exact_dollars(outcome.pension)} ({percentage(offer.pension_rate)})"
-    "take_home" => <b>{exact_dollars(outcome.take_home)}</b>
-    "behind" if outcome.behind == 0 => <span class="badge success">"Most in hand"</span>
+    "offer.salary" => <div class="terms">
+      <span>{exact_dollars(offer.salary)}</span>
+      <small>"Bonus {dollars(offer.bonus)}"</small>
+      <small>"Costs {dollars(offer.costs)}"</small>
+    </div>
+    "pension" => <div class="pension">
+      <span>"{exact_dollars(outcome.pension)} ({percentage(offer.pension_rate)})"</span>
+      <small>"Employer {dollars(outcome.employer_payment)}"</small>
+      <small>"Match {percentage(offer.match_rate)}"</small>
+    </div>
+    "take_home" => <div>
+      <div class="take-home">{exact_dollars(outcome.take_home)}</div>
+      if outcome.is_trapped { <span class="badge danger">"In a trap"</span> }
+    </div>
+    "cash_left" => <Value amount={outcome.cash_left} of={:cash_left}/>
+    "total_value" => <Value amount={outcome.total_value} of={:total_value}/>
+    "behind" if outcome.behind == 0 => <span class="badge success">
+      if @measure.value == :cash_left { "Most in hand" } else { "Most value" }
+    </span>
     "behind" => <span class="loss">{signed_dollars(-outcome.behind)}</span>
-    else => {
+    else => <span class="buttons">
       <button class="small ghost" aria-label="Show {offer.name}" on.click={show(outcome)}>
         "Show"
       </button>
       <RemoveButton name={offer.name} on.remove={remove_offer(offer.id)}/>
-    }
+    </span>
   }
+}
+
+view Value(amount: Int, of: Measure) {
+  <span class="value" class.compared={@measure.value == of}>{exact_dollars(amount)}</span>
 }

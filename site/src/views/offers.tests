@@ -1,7 +1,7 @@
 import json
 import test_tabs { BrowserTab, css, in_row, open_tab, wait }
 import ../rules/jobs { Terms }
-import ./helpers { enter }
+import ./helpers { copy_link, enter }
 
 with test_tabs
 
@@ -24,6 +24,18 @@ fn with_two_offers() -> BrowserTab {
   tab
 }
 
+fn with_mill_harbor_and_quay() -> BrowserTab {
+  tab = open_tab("/")
+  keep_terms(tab, ["59,000", "5", "0", "0", "0"])
+  keep_terms(tab, ["63,000", "5", "0", "5", "600"])
+  keep_terms(tab, ["56,000", "5", "2,000", "3", "1,200"])
+  for at, name in ["Mill", "Harbor", "Quay"] { enter(tab, "Rename Offer {at + 1}", name) }
+  tab
+}
+
+fn compare_by(tab: BrowserTab, title: Str) { tab.click(css(".segmented button", text: title)) }
+fn gaps(tab: BrowserTab) -> List<Text> { tab.texts(css("#offers :is(.success, .loss)")) }
+
 fn names(tab: BrowserTab) -> List<Text> {
   List.filled_by(
     tab.count(css("#offers .name")),
@@ -33,11 +45,11 @@ fn names(tab: BrowserTab) -> List<Text> {
 
 test "the higher offer can take home less, and that depends on the children" {
   tab = with_two_offers()
-  expect tab.texts(css("#offers td b")) == ["$50,120.00", "$48,800.00"]
+  expect tab.texts(css("#offers .take-home")) == ["$50,120.00", "$48,800.00"]
   expect tab.is_visible("$2,950.00 (5%)") and tab.is_visible("$2,500.00 (4%)")
-  expect tab.texts(css("#offers .badge, #offers .loss")) == ["Most in hand", "−$1,320.00"]
+  expect gaps(tab) == ["Most in hand", "−$1,320.00"]
   tab.type("Children", "0")
-  expect tab.texts(css("#offers .badge, #offers .loss")) == ["−$2,280.00", "Most in hand"]
+  expect gaps(tab) == ["−$2,280.00", "Most in hand"]
 }
 
 test "offers that tie are both the best, and the rest are measured against them" {
@@ -48,9 +60,9 @@ test "offers that tie are both the best, and the rest are measured against them"
     tab.click(keep)
   }
 
-  expect tab.texts(css("#offers td b")) == ["$49,440.00", "$50,800.00", "$47,690.00", "$50,800.00"]
-  expect tab.texts(css("#offers .badge, #offers .loss"))
-    == ["−$1,360.00", "Most in hand", "−$3,110.00", "Most in hand"]
+  expect tab.texts(css("#offers .take-home"))
+    == ["$49,440.00", "$50,800.00", "$47,690.00", "$50,800.00"]
+  expect gaps(tab) == ["−$1,360.00", "Most in hand", "−$3,110.00", "Most in hand"]
 }
 
 test "an offer is kept once, and can be renamed, shown and removed after a reload" {
@@ -61,7 +73,7 @@ test "an offer is kept once, and can be renamed, shown and removed after a reloa
   tab.click("Show Bakery")
   expect tab.value("Yearly salary") == "59,000" and tab.value("Pension") == "5"
   tab.click("Remove Bakery")
-  expect tab.texts(css("#offers td b")) == ["$48,800.00"] and not tab.is_disabled(keep)
+  expect tab.texts(css("#offers .take-home")) == ["$48,800.00"] and not tab.is_disabled(keep)
 }
 
 test "two tabs add to the same list" {
@@ -69,7 +81,7 @@ test "two tabs add to the same list" {
   first.click(keep)
   second.type("Yearly salary", "58000")
   second.click(keep)
-  expect first.texts(css("#offers td b")) == ["$50,120.00", "$49,440.00"]
+  expect first.texts(css("#offers .take-home")) == ["$50,120.00", "$49,440.00"]
 }
 
 test "an offer can be kept straight after typing a raise" {
@@ -105,7 +117,7 @@ test "Undo puts a removed offer back in its place and saves it, and reverses not
   for is_reloaded in [false, true] {
     if is_reloaded { tab.reload() }
     expect names(tab) == ["Mill", "Harbor", "Offer 3"]
-    expect tab.texts(css("#offers td b")) == ["$50,120.00", "$48,670.00", "$66,200.00"]
+    expect tab.texts(css("#offers .take-home")) == ["$50,120.00", "$48,670.00", "$66,200.00"]
   }
 }
 
@@ -211,4 +223,77 @@ test "Show goes straight from the largest salary to the largest bonus, and back"
   expect entered_terms(tab) == ["2,000,000", "5", "0", "0", "0"]
   tab.click("Show Offer 2")
   expect entered_terms(tab) == ["0", "5", "2,000,000", "0", "0"]
+}
+
+test "each offer has its terms, both pension payments and both measures, and a trap is marked" {
+  tab = with_mill_harbor_and_quay()
+  expect tab.texts(css("#offers .terms > *")) == [
+    "$59,000.00", "Bonus $0", "Costs $0", "$63,000.00", "Bonus $0", "Costs $600", "$56,000.00",
+    "Bonus $2,000", "Costs $1,200",
+  ]
+  expect tab.texts(css("#offers .pension > *")) == [
+    "$2,950.00 (5%)", "Employer $0", "Match 0%", "$3,150.00 (5%)", "Employer $3,150", "Match 5%",
+    "$2,800.00 (5%)", "Employer $1,680", "Match 3%",
+  ]
+  expect tab.texts(css("#offers .take-home")) == ["$50,120.00", "$48,670.00", "$49,520.00"]
+  expect tab.texts(css("#offers .compared")) == ["$50,120.00", "$48,070.00", "$48,320.00"]
+  expect gaps(tab) == ["Most in hand", "−$2,050.00", "−$1,800.00"]
+  expect tab.count(css("#offers .danger")) == 1
+  expect tab.texts(css("#offers tr[aria-rowindex='3'] .danger")) == ["In a trap"]
+}
+
+test "an offer is in a trap by its own bonus and pension, whatever the calculator has" {
+  tab = open_tab("/")
+  keep_terms(tab, ["59,000", "5", "3,000", "0", "0"])
+  keep_terms(tab, ["63,000", "10", "0", "0", "0"])
+  tab.type("Pension", "5")
+  expect tab.count(css("#offers .danger")) == 1
+  expect tab.texts(css("#offers tr[aria-rowindex='2'] .danger")) == ["In a trap"]
+  tab.type("Children", "0")
+  expect tab.count(css("#offers .danger")) == 0
+}
+
+test "by total value another offer is best, and still is after Remove, Undo and a reload" {
+  tab = with_mill_harbor_and_quay()
+  compare_by(tab, "Total value")
+  expect tab.texts(css("#offers .compared")) == ["$53,070.00", "$54,370.00", "$52,800.00"]
+  expect gaps(tab) == ["−$1,300.00", "Most value", "−$1,570.00"]
+  before = tab.texts(css("#offers td"))
+  for button in ["Remove Quay", "Undo"] { tab.click(button) }
+  tab.reload()
+  expect tab.texts(css("#offers td")) == before and names(tab) == ["Mill", "Harbor", "Quay"]
+  expect tab.texts(css("#offers [aria-pressed='true']")) == ["Total value"]
+}
+
+test "the measure isn't in a link, and a link leaves it alone" {
+  tab = with_two_offers()
+  link = copy_link(tab)
+  compare_by(tab, "Total value")
+  expect copy_link(tab) == link
+  tab.visit(link)
+  expect tab.texts(css("#offers [aria-pressed='true']")) == ["Total value"]
+}
+
+test "twenty offers with the longest figures need no sideways scrolling, and none is cut off" {
+  set_time_limit(2m)
+  var list = Shortlist()
+  list.add(Terms { salary: 1_999_999_99, costs: 1 })
+  list.add(Terms { salary: 1 })
+  for cents in 1..=9 {
+    most = 2_000_000_00 - cents
+    list.add(Terms { salary: most, pension_rate: 9999, match_rate: 9999, costs: most })
+    list.add(Terms { salary: cents, bonus: most, costs: most })
+  }
+
+  tab = open_tab("/")
+  tab.resize(each(1360, 800, 390), 800)
+  tab.store(:local, "offers", json.encode(list))
+  if each(false, true) { tab.click("Edit the rules") }
+  tab.focus("Rename Offer 1")
+  for part in ["html", "#offers .in-pane", "#offers td"] {
+    expect (part, tab.overflows_horizontally(css(part))) == (part, false)
+  }
+
+  tab.scroll_by(css("#offers .in-pane"), 0.0, 20_000.0)
+  expect tab.is_visible("Rename Offer 20")
 }

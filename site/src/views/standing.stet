@@ -5,11 +5,11 @@ import ../rules/money { Cents }
 import ../state/pay
 
 pub view Standing(salary: Cents) {
-  live current = pay.traps.first_where(trap => trap.has(salary))
+  live current = pay.traps.first_where(trap => trap.catches(pay.worker, salary))
   live behind = pay.worker.take_home(@current?.edge else salary) - pay.worker.take_home(salary)
 
   <p id="standing" class.loss={@behind > 0}>
-    if @current is some(trap) and @behind > 0 {
+    if @current is some(trap) {
       "You're in a trap. A salary of {dollars(trap.edge)} takes home {dollars(@behind)} more than yours."
     } else if pay.traps.first_where(trap => trap.edge >= salary) is some(trap) {
       if trap.edge == salary {

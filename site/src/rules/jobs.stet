@@ -7,7 +7,7 @@ import ./system { System }
 
 pub table Measure | title: Str    | summary: Str {
   cash_left       | "Cash left"   | "after job costs"
-  total_value     | "Total value" | "with both pension payments"
+  total_value     | "Total value" | "with the pension"
 }
 
 pub Measure is Json

@@ -1,6 +1,7 @@
 // Job offers that are kept to be weighed against each other.
 import fields
 import json { Json }
+import ./asking { is_lowest_ask, salary_to_ask }
 import ./jobs { Measure, Terms }
 import ./money { Cents, Rate, max_cents, rate_on }
 import ./payslip { Worker }
@@ -131,6 +132,7 @@ pub data Outcome {
   total_value: Int,
   is_trapped: Bool,
   behind: Int,
+  ask: Cents?,
 }
 
 pub Outcome is fields.Fields
@@ -174,10 +176,22 @@ pub fn Shortlist.outcomes(
     }
   }
 
+  // An offer that's behind is told the lowest salary that makes that up, and no other is told any.
+  claim every outcome in result {
+    (job, level) =
+      (outcome.offer.terms().job(system, children), outcome.value(measure) + outcome.behind)
+    if outcome.behind == 0 {
+      outcome.ask is none
+    } else {
+      is_lowest_ask(outcome.ask, job, measure, level, own: outcome.offer.salary)
+    }
+  }
+
   values = @offers.map(offer => offer.terms().job(system, children).value(measure, offer.salary))
   best = values.max() else return []
   @offers.map(offer => {
     (job, salary) = (offer.terms().job(system, children), offer.salary)
+    behind = best - job.value(measure, salary)
     Outcome {
       offer,
       pension: job.worker.pension(salary),
@@ -186,7 +200,8 @@ pub fn Shortlist.outcomes(
       cash_left: job.value(:cash_left, salary),
       total_value: job.value(:total_value, salary),
       is_trapped: traps_for(job.worker).any(trap => trap.catches(job.worker, salary)),
-      behind: best - job.value(measure, salary),
+      behind,
+      ask: if behind > 0 { salary_to_ask(job, measure, best, own: salary) } else { none },
     }
   })
 }

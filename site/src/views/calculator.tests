@@ -95,7 +95,7 @@ test "the match and job costs change the two measures, and never the take-home p
   expect tab.texts(css("#measures dt")) == [
     "Employer pays into your pension",
     "Cash left after job costs",
-    "Total value with both pension payments",
+    "Total value with the pension",
   ]
   expect tab.texts(css("#measures dd")) == ["$2,360", "$48,920", "$54,230"]
 

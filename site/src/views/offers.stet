@@ -4,7 +4,7 @@ import storage
 import extra/data_table
 import widgets/toasts
 import ../notation { dollars, exact_dollars, percentage, signed_dollars }
-import ../rules/jobs { Measure }
+import ../rules/jobs { Measure, Terms }
 import ../rules/shortlist { Outcome, Shortlist }
 import ../state/law
 import ../state/pay
@@ -30,8 +30,8 @@ action remove_offer(id: Int) {
   }
 }
 
-fn show(outcome: Outcome) {
-  pay.set_terms(outcome.offer.terms())
+fn show(terms: Terms) {
+  pay.set_terms(terms)
   Window.scroll_into_view("calculator")
 }
 
@@ -45,7 +45,8 @@ pub view Offers() {
     data_table.column("cash_left", Measure.cash_left.title),
     data_table.column("total_value", Measure.total_value.title),
     data_table.column("behind", "Against the best"),
-    data_table.actions_column("Actions", width: 128),
+    data_table.column("ask", "Salary to ask for"),
+    data_table.actions_column("Actions", width: 104),
   ]
 
   // This reads no entry that's typed, so a key never waits for the offers' searches.
@@ -115,8 +116,9 @@ view Cell(outcome: Outcome, field: Str) {
       if @measure.value == :cash_left { "Most in hand" } else { "Most value" }
     </span>
     "behind" => <span class="loss">{signed_dollars(-outcome.behind)}</span>
+    "ask" => <Ask outcome={outcome}/>
     else => <span class="buttons">
-      <button class="small ghost" aria-label="Show {offer.name}" on.click={show(outcome)}>
+      <button class="small ghost" aria-label="Show {offer.name}" on.click={show(offer.terms())}>
         "Show"
       </button>
       <RemoveButton name={offer.name} on.remove={remove_offer(offer.id)}/>
@@ -126,4 +128,22 @@ view Cell(outcome: Outcome, field: Str) {
 
 view Value(amount: Int, of: Measure) {
   <span class="value" class.compared={@measure.value == of}>{exact_dollars(amount)}</span>
+}
+
+view Ask(outcome: Outcome) {
+  <div class="ask">
+    if outcome.ask is some(salary) {
+      <button
+        class="link"
+        aria-label="Ask {outcome.offer.name} for {dollars(salary)}"
+        on.click={show(Terms { ..outcome.offer.terms(), salary })}
+      >
+        {dollars(salary)}
+      </button>
+    } else if outcome.behind > 0 {
+      "No salary would do"
+    } else {
+      <span class="muted">"Nothing to ask"</span>
+    }
+  </div>
 }

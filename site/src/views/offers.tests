@@ -35,6 +35,7 @@ fn with_mill_harbor_and_quay() -> BrowserTab {
 
 fn compare_by(tab: BrowserTab, title: Str) { tab.click(css(".segmented button", text: title)) }
 fn gaps(tab: BrowserTab) -> List<Text> { tab.texts(css("#offers :is(.success, .loss)")) }
+fn asks(tab: BrowserTab) -> List<Text> { tab.texts(css("#offers .ask")) }
 
 fn names(tab: BrowserTab) -> List<Text> {
   List.filled_by(
@@ -258,6 +259,7 @@ test "by total value another offer is best, and still is after Remove, Undo and 
   compare_by(tab, "Total value")
   expect tab.texts(css("#offers .compared")) == ["$53,070.00", "$54,370.00", "$52,800.00"]
   expect gaps(tab) == ["−$1,300.00", "Most value", "−$1,570.00"]
+  expect asks(tab) == ["$67,723", "Nothing to ask", "$64,439"]
   before = tab.texts(css("#offers td"))
   for button in ["Remove Quay", "Undo"] { tab.click(button) }
   tab.reload()
@@ -296,4 +298,66 @@ test "twenty offers with the longest figures need no sideways scrolling, and non
 
   tab.scroll_by(css("#offers .in-pane"), 0.0, 20_000.0)
   expect tab.is_visible("Rename Offer 20")
+}
+
+test "choosing a salary to ask for fills in the calculator, and leaves the offer alone" {
+  tab = with_mill_harbor_and_quay()
+  expect asks(tab) == ["Nothing to ask", "$67,184", "$66,286"]
+  before = (tab.stored(:local, "offers"), tab.texts(css("#offers td")))
+  tab.click("Show Harbor")
+  tab.type("Pension", "9")
+  tab.type("Take-home pay", "40,000")
+  tab.click("Ask Quay for $66,286")
+  expect entered_terms(tab) == ["66,286", "5", "2,000", "3", "1,200"]
+  expect tab.value("Take-home pay") == "51,320.14"
+  expect tab.texts(css("#measures dd"))[1] == "$50,120.14"
+  expect (tab.stored(:local, "offers"), tab.texts(css("#offers td"))) == before
+}
+
+test "the salaries to ask for follow the children and the rules" {
+  // With no children, Mill earns $680 of its $1,550 at 68%, and the rest at 49%.
+  tab = with_mill_harbor_and_quay()
+  tab.type("Children", "0")
+  expect gaps(tab) == ["−$1,550.00", "Most in hand", "−$3,350.00"]
+  expect asks(tab) == ["$61,776", "Nothing to ask", "$62,103"]
+
+  // In Flatmark, 63.65% of any raise is kept.
+  for button in ["Tax system", "Flatmark"] { tab.click(button) }
+  expect gaps(tab) == ["−$1,946.00", "Most in hand", "−$3,715.50"]
+  expect asks(tab) == ["$62,058", "Nothing to ask", "$61,838"]
+}
+
+test "offers that tie have nothing to ask for, and one that can't catch up says so" {
+  tab = open_tab("/")
+  tab.click(keep)
+  keep_terms(tab, ["59,000", "5", "0", "4", "0"])
+  keep_terms(tab, ["59,000", "100", "0", "0", "0"])
+  expect tab.texts(css("#offers .compared")) == ["$50,120.00", "$50,120.00", "$4,880.00"]
+  expect gaps(tab) == ["Most in hand", "Most in hand", "−$45,240.00"]
+  expect asks(tab) == ["Nothing to ask", "Nothing to ask", "No salary would do"]
+}
+
+test "entries and offers that were saved before the new terms open with those at zero" {
+  tab = open_tab("/")
+  tab.store(
+    :local,
+    "offers",
+    `{"offers":[{"id":1,"name":"Mill","salary":5900000,"pension_rate":500},`
+      + `{"id":2,"name":"Harbor","salary":6300000,"pension_rate":500},`
+      + `{"id":4,"name":"Offer 4","salary":10000000,"pension_rate":500}],"last_id":4}`,
+  )
+  tab.store(
+    :local,
+    "entries",
+    `{"given":{"salary":200000000},"pension_rate":700,"children":2,"raise":10000}`,
+  )
+  tab.reload()
+  expect entered_terms(tab) == ["2,000,000", "7", "0", "0", "0"]
+    and tab.value("Next raise") == "100"
+  expect names(tab) == ["Mill", "Harbor", "Offer 4"]
+  expect tab.texts(css("#offers .take-home")) == ["$50,120.00", "$48,670.00", "$66,200.00"]
+  expect gaps(tab) == ["−$16,080.00", "−$17,530.00", "Most in hand"]
+  expect asks(tab) == ["$100,000", "$100,000", "Nothing to ask"]
+  tab.click("Show Harbor")
+  expect entered_terms(tab) == ["63,000", "5", "0", "0", "0"]
 }

@@ -87,7 +87,9 @@ fn salary_between(worker: Worker, target: Cents, from: Cents, to: Cents) -> Cent
     }
 
     prove every higher: Cents {
-      if salary <= higher < salary + shortfall { worker.take_home(higher) < target }
+      if salary <= higher < salary + shortfall and higher <= worker.top_salary() {
+        worker.take_home(higher) < target
+      }
     } by {
       keeps_at_most_the_raise(worker, salary, higher)
     }

@@ -76,6 +76,7 @@ pub proof fn are_neighbors(worker: Worker, corners: [Cents], at: Int) {
 }
 
 fn entry_to(worker: Worker, band: Band) -> Cents {
+  claim result <= worker.top_salary()
   claim every salary: Cents {
     if enters(worker, band, salary) { salary == result }
   }
@@ -101,6 +102,7 @@ spec fn has_turns(found: [Cents], worker: Worker, reliefs: [Relief]) -> Bool {
 }
 
 fn turns_of_all(worker: Worker, reliefs: [Relief]) -> List<Cents> {
+  claim every corner in result { corner <= worker.top_salary() }
   claim has_turns(result, worker, reliefs)
 
   var found = List<Cents>()
@@ -110,6 +112,7 @@ fn turns_of_all(worker: Worker, reliefs: [Relief]) -> List<Cents> {
 }
 
 fn turns_of(worker: Worker, relief: Relief) -> List<Cents> {
+  claim every corner in result { corner <= worker.top_salary() }
   claim every salary: Cents {
     if turns(worker, relief, salary) { result.has(salary) }
   }

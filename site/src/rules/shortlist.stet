@@ -7,7 +7,7 @@ import ./money { Cents, Rate, max_cents, rate_on }
 import ./payslip { Worker }
 import ./reliefs { Children }
 import ./system { System }
-import ./traps { traps_for }
+import ./traps { is_in_trap }
 
 pub data Offer {
   id: Int,
@@ -143,7 +143,9 @@ spec fn Outcome.value(self, measure: Measure) -> Int {
 
 spec fn has_own_figures(outcome: Outcome, system: System, children: Children) -> Bool {
   Offer { salary, pension_rate, bonus, match_rate, costs, .. } = outcome.offer
-  outcome.take_home == Worker { system, pension_rate, children, bonus }.take_home(salary)
+  hired = Worker { system, pension_rate, children, bonus }
+  outcome.take_home == hired.take_home(salary)
+    and outcome.is_trapped == is_in_trap(hired, salary)
     and outcome.pension == rate_on(salary, pension_rate)
     and outcome.employer_payment == rate_on(salary, min(pension_rate, match_rate))
     and outcome.cash_left == outcome.take_home - costs
@@ -199,7 +201,7 @@ pub fn Shortlist.outcomes(
       take_home: job.worker.take_home(salary),
       cash_left: job.value(:cash_left, salary),
       total_value: job.value(:total_value, salary),
-      is_trapped: traps_for(job.worker).any(trap => trap.catches(job.worker, salary)),
+      is_trapped: is_in_trap(job.worker, salary),
       behind,
       ask: if behind > 0 { salary_to_ask(job, measure, best, own: salary) } else { none },
     }

@@ -144,6 +144,18 @@ pub fn traps_for(worker: Worker) -> List<Trap> {
   traps
 }
 
+pub fn is_in_trap(worker: Worker, salary: Cents) -> Bool {
+  require salary <= worker.top_salary()
+  claim if is_well_behind(worker, salary) { result }
+  claim if result {
+    any lower: Cents {
+      lower < salary and worker.take_home(lower) > worker.take_home(salary)
+    }
+  }
+
+  traps_for(worker).any(trap => trap.catches(worker, salary))
+}
+
 // Gives a trap its recovery, which lies between two corners.
 fn closed(worker: Worker, trap: Trap, from: Cents, to: Cents) -> Trap {
   proved require is_real(worker, trap) and trap.bottom <= from <= to <= worker.top_salary()

@@ -41,6 +41,8 @@ pub fn salary_for(worker: Worker, target: Cents) -> Cents? {
   var previous: Cents = 0
   for at, corner in corners {
     invariant previous == (if at == 0 { 0 } else { corners[at - 1] })
+
+    // Nothing up to the last corner was an answer.
     invariant worker.take_home(previous) < target and all_fall_short(worker, target, to: previous)
     invariant dollars_fall_short(worker, target, below: previous + 1)
 

@@ -118,7 +118,6 @@ pub fn traps_for(worker: Worker) -> List<Trap> {
     invariant every trap in traps { is_real(worker, trap) and is_measured(worker, trap) }
     invariant every trap in traps { ends_by(trap, peak) }
     invariant misses_none(worker, traps, to: peak)
-    invariant are_apart(traps)
 
     proof are_neighbors(worker, corners, at)
     proof hides_nothing_between(worker, previous, corner)

@@ -209,11 +209,7 @@ proof fn grows_slowly(worker: Worker, salary: Cents) {
   claim uncovered(worker, salary + 1) - uncovered(worker, salary)
     <= 1 + worker.system.allowances.size
 
-  (low, high) = (worker.income(salary), worker.income(salary + 1))
   income_keeps_pace(worker, salary, salary + 1)
-  prove every relief in worker.system.allowances {
-    relief.worth(worker.children, low) <= relief.worth(worker.children, high) + 1
-  }
 }
 
 // Taxable income may start as much as `short` below the band, since one cent of salary can carry it

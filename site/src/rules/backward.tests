@@ -1,7 +1,7 @@
-import ./bands { Band }
+import ./bands { Band, Schedule }
 import ./money { full_rate, max_cents }
 import ./samples { Toy, full_size_worker, parent_in }
-import ./system { Contribution }
+import ./system { Contribution, System }
 
 test "a take-home amount leads back to its salary" {
   expect salary_for(parent_in(:cliffland), 49_440_00) == 58_000_00
@@ -81,11 +81,18 @@ test "however pay levels off, a hundred searches just above its best fit in a te
 test "it finds what trying every dollar and every corner finds" (toy: Toy, dollars: u8) {
   worker = toy.worker()
   target = max(worker.take_home(Int(dollars) * 100), 0)
+  top = max_cents - worker.bonus
   var lowest = 0
-  while worker.take_home(lowest) < target { lowest += 100 }
+  while lowest <= top and worker.take_home(lowest) < target { lowest += 100 }
   for corner in corners_for(worker) {
     if worker.take_home(corner) >= target { lowest = min(lowest, corner) }
   }
 
-  expect salary_for(worker, target) == lowest
+  expect salary_for(worker, target) == (if lowest <= top { some(lowest) } else { none })
+}
+
+test "even a target of nothing is out of reach, if the bonus costs more than it brings" {
+  fund = Contribution { name: "Fund", band: Band { from: 0, to: 1, rate: 5000 } }
+  system = System { schedule: Schedule.flat(0), contributions: [fund, fund] }
+  expect salary_for(Worker { system, pension_rate: full_rate, bonus: 1 }, 0) is none
 }

@@ -42,7 +42,8 @@ view Page() {
       <Offers/>
     </main>
     <ReplaceDialog/>
-    <toasts.ToastList/>
+    // A press here leaves the focus in its field, whose refusal would shift the notices.
+    <toasts.ToastList on.mousedown.prevent={}/>
     <tooltips.Tooltips/>
   </div>
 }

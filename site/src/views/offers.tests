@@ -171,6 +171,18 @@ test "Undo keeps what other tabs have done, even if this one hasn't heard of it"
   expect names(tab) == ["Bakery", "Dairy"]
 }
 
+test "Undo isn't moved from under the pointer by the refusal of what was being typed" {
+  // A fourth notice would replace the oldest of these three.
+  tab = open_tab("/")
+  for button in [keep, "Copy a link", "Copy a link", "Copy a link"] { tab.click(button) }
+  tab.press_in("Remove Offer 1", "enter")
+  tab.type("Pension", "101")
+  tab.click("Undo")
+  expect names(tab) == ["Offer 1"]
+  tab.press("tab")
+  expect tab.value("Pension") == "5"
+}
+
 test "the Undos that are waiting don't keep the last offer covered" {
   tab = with_two_offers()
   tab.resize(each(390, 1360), 800)

@@ -30,7 +30,9 @@ p, h1, h2, h3 { margin: 0 }
 .toasts:has(.toast ~ .toast ~ .toast) { max-height: 15rem !important; overflow: hidden auto }
 .toast { overflow-wrap: anywhere }
 .toast :is(button, kbd) { flex: none }
-html:has(.toast) main { margin-bottom: 13rem }
+
+/* This room is always there, so that a reload can get back to where the page was scrolled. */
+main { margin-bottom: 13rem }
 
 .card { display: grid; gap: 0.9rem; align-content: start; grid-template-columns: minmax(0, 1fr) }
 .card > header { margin: 0; display: flex; flex-wrap: wrap; gap: 0.5rem 1rem; align-items: center; justify-content: space-between }

@@ -141,6 +141,16 @@ test "no control saves over work that its tab hasn't heard of" {
   expect tab.value("Children") == "7"
 }
 
+test "the page holds still after a reload at its very end, with a notice showing" {
+  tab = open_tab("/")
+  tab.click("Copy a link")
+  tab.scroll_by(css("html"), 0.0, 9000.0)
+  place = tab.bounding_box(css("main"))
+  tab.reload()
+  expect tab.bounding_box(css("main")) == place
+  tab.click("Close-up")
+}
+
 test "random use never breaks the page" {
   set_time_limit(2m)
   tab = open_tab("/")

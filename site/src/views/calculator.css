@@ -20,7 +20,8 @@ select:focus-visible, label :global(.input:focus-within) { outline: 2px solid #f
 .extras { grid-area: 2 / 1 / auto / 4; display: grid; grid-template-columns: repeat(auto-fit, minmax(8rem, 1fr)); gap: 0.75rem 1rem; align-items: start }
 .extras label :global(.input) { height: 2.3rem; font-size: 1rem }
 
-#measures { grid-area: 2 / 5; display: grid; grid-template-columns: 1fr auto; gap: 0.25rem 0.75rem; align-items: baseline; margin: 0 }
+/* The figures' room is fixed, or a longer one would wrap the labels and move the whole page. */
+#measures { grid-area: 2 / 5; display: grid; grid-template-columns: 1fr 7.5rem; gap: 0.25rem 0.75rem; align-items: baseline; margin: 0 }
 dt, dd { margin: 0; color: inherit; font: inherit }
 dt small { display: inline-block }
 dd { font-size: 1.05rem; font-weight: 600; text-align: end; font-variant-numeric: tabular-nums; white-space: nowrap }

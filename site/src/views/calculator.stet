@@ -13,7 +13,7 @@ pub view Calculator() {
   live in_hand = pay.salary.map(salary => pay.worker.take_home(salary))
   live shown: Int? = if pay.entries.given is :take_home(target) { target } else { @in_hand }
 
-  <section class="calculator" id="calculator" aria-label="Your pay">
+  <section class="calculator" id="calculator" aria-label="Your pay" tabindex="-1">
     <label class="large salary">
       "Yearly salary"
       <PayField

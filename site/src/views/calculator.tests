@@ -129,3 +129,12 @@ test "a match or job costs that can't be used leave the page as it was" {
   expect tab.has_text(css(".toast"), reason)
   expect tab.value(field) == "0" and tab.texts(css("main")) == before
 }
+
+test "a longer figure doesn't move what's under the calculator" {
+  tab = open_tab("/")
+  tab.resize(each(390, 920, 1000, 1360), 800)
+  height = tab.bounding_box(css("#calculator")).height
+  tab.type("Job costs", "1,999,999.99")
+  expect tab.bounding_box(css("#calculator")).height == height
+  expect not tab.overflows_horizontally(css("#calculator"))
+}

@@ -30,11 +30,6 @@ action remove_offer(id: Int) {
   }
 }
 
-fn show(terms: Terms) {
-  pay.set_terms(terms)
-  Window.scroll_into_view("calculator")
-}
-
 pub view Offers() {
   live can_keep = pay.terms is some(terms) and not @saved.value.has(terms)
   live columns = [
@@ -118,9 +113,9 @@ view Cell(outcome: Outcome, field: Str) {
     "behind" => <span class="loss">{signed_dollars(-outcome.behind)}</span>
     "ask" => <Ask outcome={outcome}/>
     else => <span class="buttons">
-      <button class="small ghost" aria-label="Show {offer.name}" on.click={show(offer.terms())}>
+      <ShowButton terms={offer.terms()} class="small ghost" aria-label="Show {offer.name}">
         "Show"
-      </button>
+      </ShowButton>
       <RemoveButton name={offer.name} on.remove={remove_offer(offer.id)}/>
     </span>
   }
@@ -133,17 +128,29 @@ view Value(amount: Int, of: Measure) {
 view Ask(outcome: Outcome) {
   <div class="ask">
     if outcome.ask is some(salary) {
-      <button
+      <ShowButton
+        terms={Terms { ..outcome.offer.terms(), salary }}
         class="link"
         aria-label="Ask {outcome.offer.name} for {dollars(salary)}"
-        on.click={show(Terms { ..outcome.offer.terms(), salary })}
       >
         {dollars(salary)}
-      </button>
+      </ShowButton>
     } else if outcome.behind > 0 {
       "No salary would do"
     } else {
       <span class="muted">"Nothing to ask"</span>
     }
   </div>
+}
+
+// This moves the focus on the release, and not on the press. Leaving a name's field applies the
+// name, which can sort the button's row away from under the pointer.
+view ShowButton(terms: Terms, children: view(), ...button) {
+  fn show() {
+    pay.set_terms(terms)
+    Window.focus("calculator")
+    Window.scroll_into_view("calculator")
+  }
+
+  <button on.mousedown.prevent={} on.click={show()} ...>children()</button>
 }

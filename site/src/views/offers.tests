@@ -373,3 +373,13 @@ test "entries and offers that were saved before the new terms open with those at
   tab.click("Show Harbor")
   expect entered_terms(tab) == ["63,000", "5", "0", "0", "0"]
 }
+
+test "a new name that sorts its row elsewhere doesn't make a click on that row miss" {
+  tab = with_mill_harbor_and_quay()
+  tab.click("Offer")
+  tab.type("Rename Harbor", "Wharf")
+  (button, salary) = each(("Show Harbor", "63,000"), ("Ask Harbor for $67,184", "67,184"))
+  tab.click(button)
+  expect tab.value("Yearly salary") == salary and names(tab) == ["Mill", "Quay", "Wharf"]
+  expect tab.bounding_box("Yearly salary").y >= 0.0
+}

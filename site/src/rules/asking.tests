@@ -5,7 +5,7 @@ import ./reliefs { Relief }
 import ./samples { Toy, ToyCents, full_size_worker, parent_in }
 
 // This model follows the README's words, and shares no arithmetic with the rules.
-fn plain_value(job: Job, measure: Measure, salary: Int) -> Int {
+pub fn plain_value(job: Job, measure: Measure, salary: Int) -> Int {
   Worker { system, pension_rate, children, bonus } = job.worker
   pension = plain_share(salary, pension_rate)
   income = salary + bonus - pension

@@ -185,7 +185,7 @@ pub fn Shortlist.outcomes(
     if outcome.behind == 0 {
       outcome.ask is none
     } else {
-      is_lowest_ask(outcome.ask, job, measure, level, own: outcome.offer.salary)
+      is_lowest_ask(outcome.ask, job, measure, level, own: outcome.offer.salary, step: 100)
     }
   }
 

@@ -91,7 +91,7 @@ test "each entry applies as it's typed, so leaving it moves nothing, and Escape 
   expect tab.texts(css("main")) == expected
 }
 
-type Use = click(button: Text) | fill(field: Text, ending: Text)
+type Use = click(button: Text) | fill(field: Text, ending: Text) | choose(field: Text, option: Text)
 
 test "no control saves over work that its tab hasn't heard of" {
   set_time_limit(5m)
@@ -128,8 +128,10 @@ test "no control saves over work that its tab hasn't heard of" {
     :fill("Employer match", "enter"),
     :fill("Job costs", "enter"),
     :fill("Next raise", "enter"),
+    :choose("Round up to", "$500"),
   ) {
     :click(button) => tab.click(button)
+    :choose(field, option) => tab.type(field, option)
     :fill(field, ending) => {
       tab.type(field, "100")
       tab.press(ending)

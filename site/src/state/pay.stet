@@ -2,7 +2,6 @@
 import json { Json }
 import storage
 import widgets/toasts
-import ../rules/backward { salary_for }
 import ../rules/corners { corners_for }
 import ../rules/cutoffs { cutoffs_for }
 import ../rules/jobs { Job, Terms }
@@ -10,6 +9,7 @@ import ../rules/money { Cents, Rate, dollar, max_cents, percent }
 import ../rules/payslip { Worker }
 import ../rules/raises { Raise }
 import ../rules/reliefs { Children }
+import ../rules/rounding { Rounding, round_salary_for }
 import ../rules/traps { traps_for }
 import ../wording { shared_limit }
 import ./law
@@ -30,6 +30,7 @@ pub data Entries {
   bonus: Cents = 0,
   match_rate: Rate = 0,
   costs: Cents = 0,
+  rounding: Rounding = :exact,
 } where given.goes_with(bonus)
 
 pub Entries is Json
@@ -38,6 +39,7 @@ live saved = storage.slot("entries", Entries {})
 
 pub live entries = @saved.value
 pub live children = @entries.children
+pub live rounding = @entries.rounding
 
 pub live worker = Worker {
   system: law.rules,
@@ -54,7 +56,7 @@ pub live traps = traps_for(@worker)
 // This is none while the take-home pay that's wanted is out of reach.
 pub live salary: Cents? = match @entries.given {
   :salary(entered) => entered
-  :take_home(target) => salary_for(@worker, target)
+  :take_home(target) => round_salary_for(@worker, target, @rounding)
 }
 
 pub live terms = @salary.map(found => Terms {
@@ -94,6 +96,7 @@ pub fn set_match_rate(rate: Rate) { @saved.change(it => it.match_rate = rate) }
 pub fn set_costs(cents: Cents) { @saved.change(it => it.costs = cents) }
 pub fn set_children(count: Children) { @saved.change(it => it.children = count) }
 pub fn set_raise(cents: Raise) { @saved.change(it => it.raise = cents) }
+pub fn set_rounding(choice: Rounding) { @saved.change(it => it.rounding = choice) }
 
 pub fn set_terms(all: Terms) {
   Terms { pension_rate, bonus, match_rate, costs, .. } = all

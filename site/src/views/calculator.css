@@ -17,6 +17,8 @@ label :global(.input input) { font: inherit; height: 100% }
 .take-home :global(.input input) { color: var(--kept) }
 select:focus-visible, label :global(.input:focus-within) { outline: 2px solid #ffd98a; outline-offset: 2px }
 
+.salary { display: grid; grid-template-columns: minmax(0, 1fr); gap: 0.5rem 1rem; align-items: start }
+
 .extras { grid-area: 2 / 1 / auto / 4; display: grid; grid-template-columns: repeat(auto-fit, minmax(8rem, 1fr)); gap: 0.75rem 1rem; align-items: start }
 .extras label :global(.input) { height: 2.3rem; font-size: 1rem }
 
@@ -29,8 +31,18 @@ dd { font-size: 1.05rem; font-weight: 600; text-align: end; font-variant-numeric
 .direction { display: grid; margin-top: 2.4rem; font-size: 1.5rem; color: #ffd98a; transition: rotate 0.25s }
 .direction.backward { rotate: 180deg }
 
+/* The step stands beside the salary if that leaves the note on one line, and otherwise under it. */
+@container (width >= 80rem) {
+  .salary { grid-template-columns: minmax(0, 1fr) 7rem }
+}
+
+@container (width < 80rem) {
+  .rounding { display: flex; gap: 0.5rem; align-items: center; white-space: nowrap }
+  .rounding select { height: 2.3rem; width: 6.25rem; font-size: 1rem }
+}
+
 @container (width < 44rem) {
   .calculator { grid-template-columns: 1fr 1fr; padding: 1rem }
-  .large, .extras, #measures { grid-area: auto / 1 / auto / -1 }
+  .salary, .take-home, .extras, #measures { grid-area: auto / 1 / auto / -1 }
   .direction { display: none }
 }

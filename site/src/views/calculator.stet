@@ -4,6 +4,7 @@ import ../notation { exact_dollars, dollars }
 import ../rules/jobs { Measure }
 import ../rules/money { Cents, max_cents }
 import ../rules/reliefs { Children, max_children }
+import ../rules/rounding { Rounding }
 import ../state/pay
 import ../wording { shared_limit }
 import ./number_field { LiveField, NumberField }
@@ -14,17 +15,22 @@ pub view Calculator() {
   live shown: Int? = if pay.entries.given is :take_home(target) { target } else { @in_hand }
 
   <section class="calculator" id="calculator" aria-label="Your pay" tabindex="-1">
-    <label class="large salary">
-      "Yearly salary"
-      <PayField
-        label="Yearly salary"
-        number={pay.salary}
-        most={pay.worker.top_salary()}
-        why_no_more={shared_limit}
-        on.enter={pay.set_salary(value)}
-      />
-      <small id="salary-note">{salary_note(pay.salary, @in_hand, @is_backward)}</small>
-    </label>
+    <div class="salary">
+      <label class="large">
+        "Yearly salary"
+        <PayField
+          label="Yearly salary"
+          number={pay.salary}
+          most={pay.worker.top_salary()}
+          why_no_more={shared_limit}
+          on.enter={pay.set_salary(value)}
+        />
+        <small id="salary-note">
+          {salary_note(pay.salary, @in_hand, @is_backward, pay.rounding)}
+        </small>
+      </label>
+      <RoundingChoice/>
+    </div>
     <label>
       "Pension"
       <LiveField
@@ -56,6 +62,15 @@ pub view Calculator() {
     </label>
     if pay.salary is some(salary) { <Measures salary={salary}/> }
   </section>
+}
+
+view RoundingChoice() {
+  <label class="rounding">
+    "Round up to"
+    <select aria-label="Round up to" value={pay.rounding} on.change={pay.set_rounding(value)}>
+      for choice in Rounding.all { <option value={choice.name}>{choice.title}</option> }
+    </select>
+  </label>
 }
 
 view Extras() {
@@ -123,10 +138,18 @@ view PayField(
   />
 }
 
-fn salary_note(found: Int?, take_home: Int?, is_backward: Bool) -> Text {
+fn salary_note(found: Int?, take_home: Int?, is_backward: Bool, rounding: Rounding) -> Text {
   (some(salary), some(in_hand)) = (found, take_home) else return "No salary was found."
   if not is_backward { return monthly(salary) }
-  "The lowest, to the dollar. It takes home {exact_dollars(in_hand)}."
+  how_found = if rounding == :exact {
+    "The lowest, to the dollar."
+  } else if rounding.allows(salary) {
+    "The lowest, in steps of {rounding.title}."
+  } else {
+    "Not rounded, since no multiple of {rounding.title} would do."
+  }
+
+  "{how_found} It takes home {exact_dollars(in_hand)}."
 }
 
 fn monthly(yearly: Int) -> Text {

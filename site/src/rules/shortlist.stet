@@ -1,11 +1,11 @@
 // Job offers that are kept to be weighed against each other.
 import fields
 import json { Json }
-import ./asking { is_lowest_ask, salary_to_ask }
 import ./jobs { Measure, Terms }
 import ./money { Cents, Rate, max_cents, rate_on }
 import ./payslip { Worker }
 import ./reliefs { Children }
+import ./rounding { Rounding, is_round_ask, round_salary_to_ask }
 import ./system { System }
 import ./traps { is_in_trap }
 
@@ -158,6 +158,7 @@ pub fn Shortlist.outcomes(
   system: System,
   children: Children,
   measure: Measure,
+  rounding: Rounding,
 ) -> List<Outcome> {
   claim never panics
   claim result.size == @offers.size
@@ -178,14 +179,15 @@ pub fn Shortlist.outcomes(
     }
   }
 
-  // An offer that's behind is told the lowest salary that makes that up, and no other is told any.
+  // An offer that's behind is told the lowest salary that makes that up, in the chosen steps if any
+  // of them will do. No other is told any.
   claim every outcome in result {
     (job, level) =
       (outcome.offer.terms().job(system, children), outcome.value(measure) + outcome.behind)
     if outcome.behind == 0 {
       outcome.ask is none
     } else {
-      is_lowest_ask(outcome.ask, job, measure, level, own: outcome.offer.salary, step: 100)
+      is_round_ask(outcome.ask, job, measure, level, outcome.offer.salary, rounding)
     }
   }
 
@@ -203,7 +205,11 @@ pub fn Shortlist.outcomes(
       total_value: job.value(:total_value, salary),
       is_trapped: is_in_trap(job.worker, salary),
       behind,
-      ask: if behind > 0 { salary_to_ask(job, measure, best, own: salary) } else { none },
+      ask: if behind > 0 {
+        round_salary_to_ask(job, measure, best, salary, rounding)
+      } else {
+        none
+      },
     }
   })
 }

@@ -45,7 +45,7 @@ pub view Offers() {
   ]
 
   // This reads no entry that's typed, so a key never waits for the offers' searches.
-  live outcomes = @saved.value.outcomes(law.rules, pay.children, @measure.value)
+  live outcomes = @saved.value.outcomes(law.rules, pay.children, @measure.value, pay.rounding)
   live table =
     data_table.table(@outcomes, outcome => "{outcome.offer.id}", @columns, is_paged: false)
 
@@ -135,6 +135,7 @@ view Ask(outcome: Outcome) {
       >
         {dollars(salary)}
       </ShowButton>
+      if not pay.rounding.allows(salary) { <small>"Not rounded"</small> }
     } else if outcome.behind > 0 {
       "No salary would do"
     } else {

@@ -326,6 +326,53 @@ test "choosing a salary to ask for fills in the calculator, and leaves the offer
   expect (tab.stored(:local, "offers"), tab.texts(css("#offers td"))) == before
 }
 
+test "with a step, the salaries to ask for are rounded up, and one can be chosen" {
+  tab = with_mill_harbor_and_quay()
+  others = css("#offers td:not(:has(.ask))")
+  before = (tab.stored(:local, "offers"), tab.texts(others))
+  tab.type("Round up to", "$500")
+  expect gaps(tab) == ["Most in hand", "−$2,050.00", "−$1,800.00"]
+  expect asks(tab) == ["Nothing to ask", "$67,500", "$66,500"]
+  tab.click("Ask Quay for $66,500")
+  expect entered_terms(tab) == ["66,500", "5", "2,000", "3", "1,200"]
+  expect tab.value("Take-home pay") == "51,425" and tab.texts(css("#measures dd"))[1] == "$50,225"
+  expect (tab.stored(:local, "offers"), tab.texts(others)) == before
+  tab.type("Round up to", "Exact")
+  expect asks(tab) == ["Nothing to ask", "$67,184", "$66,286"]
+  expect tab.value("Yearly salary") == "66,500"
+}
+
+test "the salaries to ask for are rounded up by total value too" {
+  tab = with_mill_harbor_and_quay()
+  compare_by(tab, "Total value")
+  tab.type("Round up to", "$100")
+  expect gaps(tab) == ["−$1,300.00", "Most value", "−$1,570.00"]
+  expect asks(tab) == ["$67,800", "Nothing to ask", "$64,500"]
+  tab.type("Round up to", "$1,000")
+  expect asks(tab) == ["$68,000", "Nothing to ask", "$65,000"]
+}
+
+test "a rounded salary to ask for is never over a cliff and still behind" {
+  // The second offer's child credit stops above $56,842.11.
+  tab = open_tab("/")
+  keep_terms(tab, ["60,000", "5", "0", "0", "0"])
+  keep_terms(tab, ["55,000", "5", "3,000", "0", "0"])
+  expect asks(tab) == ["Nothing to ask", "$56,824"]
+  tab.type("Round up to", "$1,000")
+  expect asks(tab) == ["Nothing to ask", "$65,000"]
+}
+
+test "a salary to ask for that can't be rounded within the limit is exact, and says so" {
+  tab = open_tab("/")
+  keep_terms(tab, ["400", "5", "1,999,500", "0", "0"])
+  keep_terms(tab, ["0", "5", "1,999,500", "0", "0"])
+  keep_terms(tab, ["0", "100", "0", "0", "0"])
+  tab.type("Round up to", "$1,000")
+  expect asks(tab) == ["Nothing to ask", "$400 Not rounded", "No salary would do"]
+  tab.type("Round up to", "$500")
+  expect asks(tab) == ["Nothing to ask", "$500", "No salary would do"]
+}
+
 test "the salaries to ask for follow the children and the rules" {
   // With no children, Mill earns $680 of its $1,550 at 68%, and the rest at 49%.
   tab = with_mill_harbor_and_quay()

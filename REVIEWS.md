@@ -28,3 +28,30 @@ It was seen with the bonus, the match and job costs too, and with refused text: 
 - About 700 random tax systems, up to full size, were opened by link in the built page with three offers each. An independent model checked the waterfall, the measures, the raise, the cutoffs and the offers' figures. It tried every dollar or multiple for targets and salaries to ask for, and swept the traps in about 180 of them. Nothing differed.
 - Pension advice was compared with every rate, at each $250 from $15,000 to $110,000. Each gain was as stated.
 - Odd amounts, a drag that ends off the curves, a link that's whole or cut short, Replace and then Undo, a Remove undone beside a second tab, storage that's full or damaged, and a phone's width showed nothing wrong.
+
+## 2027-01-08, second review, at 69a0fd7
+
+This looked where the first didn't: the editor, the curves, the ledgers, the offers' table and the browser's history. One small bug was found, and no wrong figure. The code hasn't changed since the first review, so its bug is still open.
+
+### Bug: a click on Keep is lost after typing in a rule
+
+From a fresh page, in a Chromium window of 1440 by 800, click Edit the rules. Type 2000 as the Child credit's amount, and don't press Enter. Scroll until "Keep this salary as an offer" is in view, and click it.
+
+- **Right:** the rule applies and the offer is kept, as happens after Enter. The editor says that leaving a field applies it too, and a click that was lost in this way after typing a raise was mended as a bug (1950f2d).
+- **Seen:** the rule applies, the button moves 30 pixels while it's pressed, and no offer is kept, with no message. A second click works.
+
+Which edits do it depends on the window. Keep was also lost after a Child credit limit of 84000 at 1360 by 900, and of 55000 at 1920 by 1080. So were clicks on Total value and on an offer's Remove, and a tap on Remove. It happened after typing a rule's name too. Show wasn't affected, nor was anything at a width of 390, and no click was seen to land on another button.
+
+### Known gaps, for the owner to decide
+
+- **A salary to ask for can be $7,400 more than one with cents that would do.** With a 6% pension, keep $59,000. Click the cutoff at $60,638.30, and keep that. At Exact, Offer 1 is told to ask for $68,077, though its other terms are Offer 2's, so $60,638.30 would draw level. $60,638 is only 20 cents short. The ticket asked for whole dollars, but a target of the same take-home pay gives $60,638.30.
+- **A trap with two cliffs may name only the first.** Choose 10 children. The one trap runs from $60,000 to $126,315.79, "because Child credit stops". But if that credit is made to stay, $90,000 to $121,842.11 is still a trap, from the Childcare grant. The stated loss is right, and both cutoffs are listed. With two children, a Childcare grant limit of $63,000 does the same.
+- **A reload keeps the start of text that would be refused.** Type "52,5k" as the salary, and reload before leaving the field. The salary is $52, with no message, and the earlier one is gone.
+
+### What was tried
+
+- 400 random tax systems were opened in the built page, at two widths, in Overview and Close-up. Both curves were read back against their own axis labels, between their points, and compared with an independent model. So were the totals of "Where the raise goes" and "How the bands fill". Nothing differed, each cutoff in view had its line, and the axes' labels were clear.
+- About 700 random steps were taken in the editor, with refused text and Escape among them. At every sixth, the page read the same as a new tab. Undo and Redo then retraced each of about 490 changes.
+- Each column of the offers was sorted both ways. With 8, 20 and 60 offers in four sizes of window, Tab reached each, and a name that was being typed survived scrolling. Two removed offers with one name each got an Undo.
+- Twenty links with broken bands, numbers out of range or odd names were refused or opened safely. Links worked under a subfolder, with a query, and beside a waiting Undo.
+- Back and Forward, with and without the browser's page cache, and a restart of the browser lost nothing. Huge and oddly written numbers, a Hebrew name and dark mode showed nothing wrong.

@@ -430,3 +430,32 @@ test "a new name that sorts its row elsewhere doesn't make a click on that row m
   expect tab.value("Yearly salary") == salary and names(tab) == ["Mill", "Quay", "Wharf"]
   expect tab.bounding_box("Yearly salary").y >= 0.0
 }
+
+test "an emptied or refused pension doesn't outlast a salary to ask for, or Show" {
+  tab = open_tab("/")
+  tab.click(keep)
+  tab.type("Yearly salary", "63,000")
+  tab.click(keep)
+  enter(tab, "Pension", "5.5")
+  for _ in 0..3 { tab.press("backspace") }
+  tab.click("Ask Offer 2 for $65,960")
+  expect tab.value("Pension") == "5" and tab.value("Take-home pay") == "50,120.40"
+
+  enter(tab, "Pension", "8")
+  tab.type("Pension", "5,5")
+  tab.click("Show Offer 1")
+  expect tab.value("Pension") == "5" and tab.value("Take-home pay") == "50,120"
+}
+
+test "Show ends a target, even if the salary that it found has just been deleted" {
+  tab = open_tab("/")
+  tab.type("Round up to", "$500")
+  keep_terms(tab, ["75,500", "10", "0", "0", "0"])
+  tab.type("Pension", "5")
+  enter(tab, "Take-home pay", "55,000")
+  tab.type("Yearly salary", "")
+  tab.click("Show Offer 1")
+  expect entered_terms(tab) == ["75,500", "10", "0", "0", "0"]
+  expect tab.value("Take-home pay") == "52,970"
+  expect tab.has_text(css("#take-home-note"), "Or type a target.")
+}

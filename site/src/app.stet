@@ -10,6 +10,7 @@ import ./views/calculator { Calculator }
 import ./views/editor { Editor }
 import ./views/landscape { Landscape }
 import ./views/offers { Offers }
+import ./views/presses { Presses }
 import ./views/raise_breakdown { RaiseBreakdown }
 import ./views/toolbar { ReplaceDialog, Toolbar }
 import ./views/trap_list { TrapList }
@@ -42,6 +43,7 @@ view Page() {
       <Offers/>
     </main>
     <ReplaceDialog/>
+    <Presses/>
     // A press here leaves the focus in its field, whose refusal would shift the notices.
     <toasts.ToastList on.mousedown.prevent={}/>
     <tooltips.Tooltips/>

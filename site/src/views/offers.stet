@@ -129,6 +129,7 @@ view Ask(outcome: Outcome) {
   <div class="ask">
     if outcome.ask is some(salary) {
       <ShowButton
+        key={salary}
         terms={Terms { ..outcome.offer.terms(), salary }}
         class="link"
         aria-label="Ask {outcome.offer.name} for {dollars(salary)}"

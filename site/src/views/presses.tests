@@ -3,7 +3,7 @@ import json
 import test_tabs { BrowserTab, css, open_tab }
 import ../rules/jobs { Terms }
 import ../rules/shortlist { Shortlist }
-import ./helpers { enter }
+import ../state/pay { Entries, Given }
 
 with test_tabs
 
@@ -31,20 +31,42 @@ test "Show and a salary to ask for give just their own terms, whatever any field
     each(("Show Offer 2", "56,000", "49,520"), ("Ask Offer 2 for $66,286", "66,286", "51,320.14"))
   fields = term_fields + ["Take-home pay"]
   chosen: List<Text> = [salary, "5", "2,000", "3", "1,200", take_home]
-  given = each("Yearly salary", "Take-home pay")
-  tab.click(button)
+  before = Entries {
+    given: each(Given.salary(40_000_00), :take_home(40_000_00)),
+    pension_rate: 900,
+  }
+
   for at, field in fields {
     // The field's last number is the offer's own or another, and is then kept, deleted or spoiled.
-    for number in [chosen[at], "7"] {
-      for left in [number, "", "{number}x"] {
-        enter(tab, field, "9")
-        enter(tab, given, "40k")
-        tab.type(field, number)
-        tab.type(field, left)
-        tab.click(button)
-        expect (field, left, fields.map(it => tab.value(it))) == (field, left, chosen)
-        expect tab.has_text(css("#take-home-note"), "Or type a target.")
-      }
+    for (number, keys) in [
+      (chosen[at], ""),
+      (chosen[at], "ctrl+a delete"),
+      (chosen[at], "x"),
+      ("7", ""),
+      ("7", "ctrl+a delete"),
+      ("7", "x"),
+    ] {
+      tab.store(:local, "entries", json.encode(before))
+      tab.focus(field)
+      tab.press("ctrl+a")
+      tab.paste(field, number)
+      for key in keys.words() { tab.press(key) }
+      tab.click(button)
+      expect (field, keys, fields.map(it => tab.value(it))) == (field, keys, chosen)
+      expect tab.has_text(css("#take-home-note"), "Or type a target.")
     }
   }
+}
+
+test "a salary to ask for is the one that was pressed, even if the rule being typed changes it" {
+  tab = with_mill_and_quay()
+  tab.click("Edit the rules")
+  (field, text) = each(("Child credit amount", "2,000"), ("Child credit limit", "56,000"))
+  tab.type(field, text)
+  tab.click("Ask Offer 2 for $66,286")
+  expect term_fields.map(it => tab.value(it)) == ["66,286", "5", "2,000", "3", "1,200"]
+  expect tab.is_focused(css("#calculator")) and tab.bounding_box("Yearly salary").y >= 0.0
+  expect tab.count("Ask Offer 2 for $66,286") == 0
+  tab.reload()
+  expect tab.value(field) == text
 }

@@ -7,6 +7,7 @@ import ../state/pay { Entries, Given }
 
 with test_tabs
 
+const keep = "Keep this salary as an offer"
 const term_fields: List<Text> = ["Yearly salary", "Pension", "Bonus", "Employer match", "Job costs"]
 
 fn with_offers(all: [Terms]) -> BrowserTab {
@@ -22,6 +23,12 @@ fn with_mill_and_quay() -> BrowserTab {
     Terms { salary: 59_000_00, pension_rate: 500 },
     Terms { salary: 56_000_00, pension_rate: 500, bonus: 2000_00, match_rate: 300, costs: 1200_00 },
   ])
+}
+
+fn saved_names(tab: BrowserTab) -> List<Text> {
+  saved = tab.stored(:local, "offers") else panic("no offers were saved")
+  list = json.try_decode<Shortlist>(saved) else panic("the offers can't be read")
+  list.offers.map(offer => offer.name)
 }
 
 test "Show and a salary to ask for give just their own terms, whatever any field was left with" {
@@ -69,4 +76,34 @@ test "a salary to ask for is the one that was pressed, even if the rule being ty
   expect tab.count("Ask Offer 2 for $66,286") == 0
   tab.reload()
   expect tab.value(field) == text
+}
+
+test "one click on Keep applies a rule that's being typed, and keeps the offer" {
+  (width, height, limit, take_home) =
+    each((1360, 900, "84,000", "$50,120.00"), (1920, 1080, "55,000", "$46,520.00"))
+  tab = open_tab("/")
+  tab.resize(width, height)
+  tab.click("Edit the rules")
+  tab.type("Child credit limit", limit)
+  button = tab.bounding_box(keep)
+  tab.scroll_by(css("h1"), 0.0, button.y + button.height - F64(height))
+  tab.click(keep)
+  tab.reload()
+  expect tab.value("Child credit limit") == limit
+  expect tab.texts(css("#offers .take-home")) == [take_home]
+}
+
+test "one click or tap on Remove renames an offer and removes it, however far that sorts its row" {
+  count = each(2, 60)
+  tab = with_offers(List.filled_by(count, at => Terms {
+    salary: 59_000_00 + at * 4000_00,
+    pension_rate: 500,
+  }))
+
+  tab.click("Offer")
+  tab.type("Rename Offer 1", "Zed")
+  if each(false, true) { tab.tap("Remove Offer 1") } else { tab.click("Remove Offer 1") }
+  expect saved_names(tab) == List.filled_by(count - 1, at => "Offer {at + 2}")
+  tab.click("Undo")
+  expect saved_names(tab).size == count and saved_names(tab)[0] == "Zed"
 }

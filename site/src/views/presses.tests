@@ -1,6 +1,6 @@
 // Presses buttons while something is still being typed.
 import json
-import test_tabs { BrowserTab, css, open_tab }
+import test_tabs { BrowserTab, css, open_tab, wait }
 import ../rules/jobs { Terms }
 import ../rules/shortlist { Shortlist }
 import ../state/pay { Entries, Given }
@@ -10,19 +10,28 @@ with test_tabs
 const keep = "Keep this salary as an offer"
 const term_fields: List<Text> = ["Yearly salary", "Pension", "Bonus", "Employer match", "Job costs"]
 
-fn with_offers(all: [Terms]) -> BrowserTab {
+fn with_offers(all: [Terms], browser: Str = "tab") -> BrowserTab {
   var list = Shortlist()
   for terms in all { list.add(terms) }
-  tab = open_tab("/")
+  tab = open_tab("/", browser: browser)
   tab.store(:local, "offers", json.encode(list))
   tab
 }
 
-fn with_mill_and_quay() -> BrowserTab {
-  with_offers([
-    Terms { salary: 59_000_00, pension_rate: 500 },
-    Terms { salary: 56_000_00, pension_rate: 500, bonus: 2000_00, match_rate: 300, costs: 1200_00 },
-  ])
+fn with_mill_and_quay(browser: Str = "tab") -> BrowserTab {
+  with_offers(
+    [
+      Terms { salary: 59_000_00, pension_rate: 500 },
+      Terms {
+        salary: 56_000_00,
+        pension_rate: 500,
+        bonus: 2000_00,
+        match_rate: 300,
+        costs: 1200_00,
+      },
+    ],
+    browser: browser,
+  )
 }
 
 fn saved_names(tab: BrowserTab) -> List<Text> {
@@ -106,4 +115,89 @@ test "one click or tap on Remove renames an offer and removes it, however far th
   expect saved_names(tab) == List.filled_by(count - 1, at => "Offer {at + 2}")
   tab.click("Undo")
   expect saved_names(tab).size == count and saved_names(tab)[0] == "Zed"
+}
+
+// All that a click or an entry can change.
+fn state_of(tab: BrowserTab) -> List<Text> {
+  ["rules", "entries", "offers", "measure"].map(key => tab.stored(:local, key) else "")
+    + tab.texts(css("main, #editor, .toast, [aria-pressed='true'], [role='option']"))
+}
+
+// Each is the field, and two texts that it's given in turn. A name's field goes by that name.
+const edits: List<(Text, Text, Text)> = [
+  ("Child credit limit", "84k", "55k"),
+  ("Rename Child credit", "A", "Z"),
+  ("Rename Offer 1", "A", "Z"),
+  ("Pension", "101", "7x"),
+]
+
+test "with any edit open, each kind of button does what it would once the field had been left" {
+  set_time_limit(5m)
+  (width, is_tap) = each((1360, false), (390, true))
+  (first_field, one, other) = edits[each(0..edits.size)]
+  (hurried, patient) = (with_mill_and_quay(), with_mill_and_quay(browser: "patient"))
+  for tab in [hurried, patient] {
+    tab.resize(1360, 800)
+    for button in ["Offer", "Edit the rules"] { tab.click(button) }
+    tab.resize(width, 800)
+  }
+
+  var field = first_field
+  for turn, button in [
+    css(".segmented button", text: "Total value"),
+    "Close-up",
+    "Show Offer 2",
+    "Remove Offer 2",
+    keep,
+    css(".toast button", text: "Undo"),
+    "Add a credit",
+    "New credit for each child",
+    "Remove New credit",
+    "Remove Band 4",
+    "Undo",
+    "Copy a link",
+    "Tax system",
+  ] {
+    text = if turn % 2 == 0 { one } else { other }
+    for tab in [hurried, patient] { tab.type(field, text) }
+    if field.starts_with("Rename") { field = "Rename {text}" }
+    patient.press("tab")
+    patient.click(button)
+
+    if is_tap {
+      hurried.tap(button)
+    } else {
+      // If the press changes nothing, then no button can move from under it, in any window.
+      hurried.hover(button)
+      before = state_of(hurried)
+      hurried.pointer_down()
+      expect (button, state_of(hurried)) == (button, before)
+      hurried.pointer_up()
+    }
+
+    expect (button, state_of(hurried)) == (button, state_of(patient))
+    wait(6s)
+  }
+}
+
+test "a link to a salary gives the one that it showed, even if the rule being typed moves it" {
+  tab = open_tab("/")
+  tab.type("Yearly salary", "62,500")
+  tab.click("Edit the rules")
+  (field, text) = each(
+    ("Child credit limit", "58,000"),
+    ("Child credit limit", "95,000"),
+    ("Childcare grant amount", "2,000"),
+  )
+  tab.type(field, text)
+  (button, salary, pension) = each(
+    ("#cutoff-list li:first-child button", "60,000", "5"),
+    ("#cutoff-list li:last-child button", "90,000", "5"),
+    ("#trap-list li:first-child button:first-of-type", "60,000", "5"),
+    ("#trap-list li:last-child button:last-of-type", "95,263.16", "5"),
+    (".way-out button", "62,500", "8.8"),
+  )
+  tab.click(css(button))
+  expect tab.value("Yearly salary") == salary and tab.value("Pension") == pension
+  expect tab.is_visible("Your own rules")
 }

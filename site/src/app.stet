@@ -44,8 +44,7 @@ view Page() {
     </main>
     <ReplaceDialog/>
     <Presses/>
-    // A press here leaves the focus in its field, whose refusal would shift the notices.
-    <toasts.ToastList on.mousedown.prevent={}/>
+    <toasts.ToastList/>
     <tooltips.Tooltips/>
   </div>
 }

@@ -145,8 +145,6 @@ view Ask(outcome: Outcome) {
   </div>
 }
 
-// This moves the focus on the release, and not on the press. Leaving a name's field applies the
-// name, which can sort the button's row away from under the pointer.
 view ShowButton(terms: Terms, children: view(), ...button) {
   fn show() {
     pay.set_terms(terms)
@@ -154,5 +152,5 @@ view ShowButton(terms: Terms, children: view(), ...button) {
     Window.scroll_into_view("calculator")
   }
 
-  <button on.mousedown.prevent={} on.click={show()} ...>children()</button>
+  <button on.click={show()} ...>children()</button>
 }

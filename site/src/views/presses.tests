@@ -120,21 +120,21 @@ test "one click or tap on Remove renames an offer and removes it, however far th
 // All that a click or an entry can change.
 fn state_of(tab: BrowserTab) -> List<Text> {
   ["rules", "entries", "offers", "measure"].map(key => tab.stored(:local, key) else "")
-    + tab.texts(css("main, #editor, .toast, [aria-pressed='true'], [role='option']"))
+    + tab.texts(css("main, #editor, .toast [id], [aria-pressed='true'], [role='option']"))
 }
-
-// Each is the field, and two texts that it's given in turn. A name's field goes by that name.
-const edits: List<(Text, Text, Text)> = [
-  ("Child credit limit", "84k", "55k"),
-  ("Rename Child credit", "A", "Z"),
-  ("Rename Offer 1", "A", "Z"),
-  ("Pension", "101", "7x"),
-]
 
 test "with any edit open, each kind of button does what it would once the field had been left" {
   set_time_limit(5m)
   (width, is_tap) = each((1360, false), (390, true))
-  (first_field, one, other) = edits[each(0..edits.size)]
+
+  // The field is given these two texts in turn, so that each is a change.
+  (first_field, one, other) = each(
+    ("Child credit limit", "84k", "55k"),
+    (css("#editor section:first-of-type .name"), "A", "Z"),
+    ("Rename Offer 1", "A", "Z"),
+    ("Pension", "101", "7x"),
+  )
+
   (hurried, patient) = (with_mill_and_quay(), with_mill_and_quay(browser: "patient"))
   for tab in [hurried, patient] {
     tab.resize(1360, 800)
@@ -158,11 +158,15 @@ test "with any edit open, each kind of button does what it would once the field 
     "Copy a link",
     "Tax system",
   ] {
+    // A notice would cover a button, and doesn't go while the pointer is on it.
+    hurried.hover(css("h1"))
+    wait(6s)
+
     text = if turn % 2 == 0 { one } else { other }
     for tab in [hurried, patient] { tab.type(field, text) }
     if field.starts_with("Rename") { field = "Rename {text}" }
     patient.press("tab")
-    patient.click(button)
+    patient.press_in(button, "space")
 
     if is_tap {
       hurried.tap(button)
@@ -176,7 +180,6 @@ test "with any edit open, each kind of button does what it would once the field 
     }
 
     expect (button, state_of(hurried)) == (button, state_of(patient))
-    wait(6s)
   }
 }
 

@@ -29,7 +29,11 @@ pub view Standing(salary: Cents) {
       <p>
         "With {rate} going into your pension, you'd save more and take home {dollars(way_out.gain)} more."
       </p>
-      <button class="small" on.click={pay.set_salary_and_pension(salary, way_out.pension_rate)}>
+      <button
+        key={(salary, way_out.pension_rate)}
+        class="small"
+        on.click={pay.set_salary_and_pension(salary, way_out.pension_rate)}
+      >
         "Raise the pension to {rate}"
       </button>
     </div>

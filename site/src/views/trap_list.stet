@@ -54,5 +54,5 @@ view Cutoffs() {
 }
 
 view SalaryLink(salary: Cents) {
-  <button class="link" on.click={pay.set_salary(salary)}>{dollars(salary)}</button>
+  <button key={salary} class="link" on.click={pay.set_salary(salary)}>{dollars(salary)}</button>
 }

@@ -459,3 +459,19 @@ test "Show ends a target, even if the salary that it found has just been deleted
   expect tab.value("Take-home pay") == "52,970"
   expect tab.has_text(css("#take-home-note"), "Or type a target.")
 }
+
+fn with_an_offer_at_a_cutoff() -> BrowserTab {
+  tab = open_tab("/")
+  tab.type("Pension", "6")
+  for button in [keep, css("#cutoff-list button", text: "$60,638.30"), keep] { tab.click(button) }
+  tab
+}
+
+test "a cutoff with cents is asked for if it draws level, by either measure" {
+  tab = with_an_offer_at_a_cutoff()
+  compare_by(tab, each("Cash left", "Total value"))
+  expect asks(tab) == ["$60,638.30", "Nothing to ask"]
+  tab.type("Yearly salary", "1")
+  tab.click("Ask Offer 1 for $60,638.30")
+  expect tab.value("Yearly salary") == "60,638.30" and tab.value("Take-home pay") == "50,748.94"
+}

@@ -1,5 +1,6 @@
 // Finds the salary to ask for, at which a job would catch up with a better one.
 import ./corners { are_neighbors, corners_for, has_no_corner_between }
+import ./cutoffs { is_cutoff }
 import ./jobs { Job, Measure }
 import ./lines { Span, shares_stay_straight }
 import ./money { Cents, dollar, max_cents }
@@ -43,6 +44,21 @@ pub spec fn is_lowest_ask(
     and salary % step == 0
     and job.value(measure, salary) >= target
     and multiples_fall_short(job, measure, target, step, above: own, to: salary - 1)
+}
+
+// It's above the job's own salary, is a whole dollar or a cutoff, and reaches the target.
+spec fn would_do(salary: Cents, job: Job, measure: Measure, target: Int, own: Cents) -> Bool {
+  own < salary <= job.worker.top_salary()
+    and (salary % 100 == 0 or is_cutoff(job.worker, salary))
+    and job.value(measure, salary) >= target
+}
+
+// It's the lowest salary that would do, and is none only if there's no such salary.
+pub spec fn is_exact_ask(ask: Cents?, job: Job, measure: Measure, target: Int, own: Cents) -> Bool {
+  (if ask is some(asked) { would_do(asked, job, measure, target, own) } else { true })
+    and (every salary: Cents {
+      if would_do(salary, job, measure, target, own) { ask is some(asked) and asked <= salary }
+    })
 }
 
 pub fn salary_to_ask(

@@ -15,6 +15,11 @@ spec fn is_cut_off(worker: Worker, relief: Relief, salary: Cents) -> Bool {
   before - after > (if relief.withdrawal == :stops { 0 } else { 1 })
 }
 
+pub spec fn is_cutoff(worker: Worker, salary: Cents) -> Bool {
+  (any relief in worker.system.credits { is_cut_off(worker, relief, salary) })
+    or (any relief in worker.system.allowances { is_cut_off(worker, relief, salary) })
+}
+
 spec fn are_all_marked(worker: Worker, reliefs: [Relief], marks: [Cutoff]) -> Bool {
   every relief in reliefs {
     every salary: Cents {

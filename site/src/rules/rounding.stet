@@ -1,6 +1,6 @@
 // Rounds a salary that the page has found up to one that's easy to name.
 import json { Json }
-import ./asking { Step, is_lowest_ask, salary_to_ask }
+import ./asking { Step, is_exact_ask, is_lowest_ask, salary_to_ask }
 import ./backward { salary_for }
 import ./jobs { Job, Measure }
 import ./money { Cents, dollar }
@@ -57,7 +57,7 @@ pub fn round_salary_for(worker: Worker, target: Cents, rounding: Rounding) -> Ce
   rounding.round_up(found, Job { worker }, :cash_left, target)
 }
 
-// It's the lowest multiple that will do. If none will, it's the lowest whole dollar.
+// It's the lowest multiple that will do. At Exact, or if none will, it's the exact salary.
 pub spec fn is_round_ask(
   ask: Cents?,
   job: Job,
@@ -67,8 +67,8 @@ pub spec fn is_round_ask(
   rounding: Rounding,
 ) -> Bool {
   has_no_multiple = is_lowest_ask(none, job, measure, target, own, rounding.step)
-  step = if rounding == :exact or has_no_multiple { 100 } else { rounding.step }
-  is_lowest_ask(ask, job, measure, target, own, step)
+  if rounding == :exact or has_no_multiple { return is_exact_ask(ask, job, measure, target, own) }
+  is_lowest_ask(ask, job, measure, target, own, rounding.step)
 }
 
 pub fn round_salary_to_ask(

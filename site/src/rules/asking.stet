@@ -1,6 +1,6 @@
 // Finds the salary to ask for, at which a job would catch up with a better one.
 import ./corners { are_neighbors, corners_for, has_no_corner_between }
-import ./cutoffs { is_cutoff }
+import ./cutoffs { cutoffs_for, is_cutoff }
 import ./jobs { Job, Measure }
 import ./lines { Span, shares_stay_straight }
 import ./money { Cents, dollar, max_cents }
@@ -61,6 +61,22 @@ pub spec fn is_exact_ask(ask: Cents?, job: Job, measure: Measure, target: Int, o
     })
 }
 
+// The whole dollars on each side of a cutoff may both fall short, though the cutoff doesn't.
+pub fn exact_salary_to_ask(job: Job, measure: Measure, target: Int, own: Cents) -> Cents? {
+  claim never panics
+  claim terminates
+  claim is_exact_ask(result, job, measure, target, own)
+
+  whole = salary_to_ask(job, measure, target, own)
+  cutoff = cutoffs_for(job.worker)
+      .map(it => it.salary)
+      .filter(salary => salary > own and job.value(measure, salary) >= target)
+      .min()
+    else return whole
+  min(cutoff, whole else cutoff)
+}
+
+// Returns the lowest multiple of the step that reaches the target.
 pub fn salary_to_ask(
   job: Job,
   measure: Measure,

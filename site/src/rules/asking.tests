@@ -38,10 +38,12 @@ test "a pay cut is never asked for, though one would do" {
   expect salary_to_ask(harbor, :cash_left, 50_120_00, own: 63_000_00) == 67_184_00
 }
 
-test "the top of a cliff is only asked for if it's a whole dollar" {
+test "the top of a cliff is asked for, with its cents, only where no whole dollar under it would do" {
   // With the bonus, the child credit stops above $56,842.11.
   job = Job { worker: parent_in(:cliffland, bonus: 3000_00) }
-  expect salary_to_ask(job, :cash_left, 50_812_56, own: 0) == 56_842_00
+  expect exact_salary_to_ask(job, :cash_left, 50_812_56, own: 0) == 56_842_00
+  expect exact_salary_to_ask(job, :cash_left, 50_812_57, own: 0) == 56_842_11
+  expect exact_salary_to_ask(job, :cash_left, 50_812_57, own: 56_842_11) == 64_189_00
   expect salary_to_ask(job, :cash_left, 50_812_57, own: 0) == 64_189_00
 }
 

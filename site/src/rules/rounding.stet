@@ -1,6 +1,6 @@
 // Rounds a salary that the page has found up to one that's easy to name.
 import json { Json }
-import ./asking { Step, is_exact_ask, is_lowest_ask, salary_to_ask }
+import ./asking { Step, exact_salary_to_ask, is_exact_ask, is_lowest_ask, salary_to_ask }
 import ./backward { salary_for }
 import ./jobs { Job, Measure }
 import ./money { Cents, dollar }
@@ -87,6 +87,6 @@ pub fn round_salary_to_ask(
     own < named <= job.worker.top_salary() and job.value(measure, named) >= target
   }
 
-  found = try salary_to_ask(job, measure, target, own)
+  found = try exact_salary_to_ask(job, measure, target, own)
   rounding.round_up(found, job, measure, target)
 }

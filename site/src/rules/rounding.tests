@@ -31,6 +31,9 @@ test "the top of a cliff keeps its cents at Exact, and wherever no multiple catc
   worker.system.schedule.set_rate(2, 10_000)
   worker.system.schedule.set_rate(3, 10_000)
   expect at_each_step(worker, 50_696_77) == [61_290_32, 61_290_32, 61_290_32, 61_290_32]
+  for rounding in Rounding.all {
+    expect round_salary_to_ask(Job { worker }, :cash_left, 50_696_77, 0, rounding) == 61_290_32
+  }
 }
 
 test "a salary isn't rounded past the limit" {
@@ -76,7 +79,7 @@ test "under full-size rules, and just under any corner, it rounds as a plain mod
 
   level = plain_value(job, measure, enough)
   expect round_salary_to_ask(job, measure, level, enough / 2, rounding)
-    == salary_to_ask(job, measure, level, enough / 2)
+    == exact_salary_to_ask(job, measure, level, enough / 2)
       .map(exact => plainly_rounded(exact, step, job, measure, level))
 
   target = job.worker.take_home(enough).clamp(0, max_cents)

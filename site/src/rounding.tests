@@ -154,3 +154,16 @@ test "the step and the longest note need no sideways scrolling" {
     expect (part, tab.overflows_horizontally(css(part))) == (part, false)
   }
 }
+
+test "the note names the exact salary where rounding that up would fall short, and only there" {
+  tab = with_step("$1,000")
+  tab.type("Pension", "6")
+  tab.type("Take-home pay", "50,500")
+  expect tab.value("Yearly salary") == "68,000"
+  expect note(tab)
+    == "The lowest, in steps of $1,000. It takes home $50,712.00. "
+      + "The exact salary is $60,268, but rounding that up would fall short."
+  tab.type(choice, "$500")
+  expect tab.value("Yearly salary") == "60,500"
+  expect note(tab) == "The lowest, in steps of $500. It takes home $50,656.00."
+}

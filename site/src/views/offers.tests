@@ -475,3 +475,21 @@ test "a cutoff with cents is asked for if it draws level, by either measure" {
   tab.click("Ask Offer 1 for $60,638.30")
   expect tab.value("Yearly salary") == "60,638.30" and tab.value("Take-home pay") == "50,748.94"
 }
+
+test "the exact salary is named beside a salary to ask for where rounding it up would fall short" {
+  tab = open_tab("/")
+  keep_terms(tab, ["55,000", "4", "0", "0", "0"])
+  keep_terms(tab, ["59,853", "5", "0", "0", "0"])
+  tab.type("Round up to", "$500")
+  expect asks(tab) == ["$66,500 $59,158 would do, but rounding it up falls short", "Nothing to ask"]
+  tab.type("Round up to", "$100")
+  expect asks(tab) == ["$59,200", "Nothing to ask"]
+}
+
+test "a cutoff is named with its cents beside a rounded salary to ask for" {
+  tab = with_an_offer_at_a_cutoff()
+  tab.type("Round up to", "$500")
+  expect asks(tab)[0] == "$68,500 $60,638.30 would do, but rounding it up falls short"
+  tab.click("Ask Offer 1 for $68,500")
+  expect tab.value("Yearly salary") == "68,500"
+}

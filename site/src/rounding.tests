@@ -2,7 +2,14 @@
 import codec
 import json
 import test_tabs { BrowserTab, css, open_tab }
+import ./notation { Unit }
 import ./rules/countries { Country }
+import ./rules/cutoffs { cutoffs_for }
+import ./rules/jobs { Terms }
+import ./rules/payslip { Worker }
+import ./rules/samples { parent_in }
+import ./rules/shortlist { Shortlist }
+import ./state/pay { Entries }
 import ./views/helpers { copy_link, enter }
 
 with test_tabs
@@ -166,4 +173,55 @@ test "the note names the exact salary where rounding that up would fall short, a
   tab.type(choice, "$500")
   expect tab.value("Yearly salary") == "60,500"
   expect note(tab) == "The lowest, in steps of $500. It takes home $50,656.00."
+}
+
+fn amounts_in(text: Str) -> List<Int> {
+  text.words()
+    .list()
+    .filter(word => word.starts_with("$"))
+    .filter_map(word => Unit.dollars.read(word.strip_suffix(",") else word))
+}
+
+// The target's salary and the one to ask for, each with what's said of it.
+fn salaries_and_notes(tab: BrowserTab) -> List<(Int, Text)> {
+  [
+    (amounts_in("${tab.value("Yearly salary")}")[0], note(tab)),
+    (amounts_in(tab.texts(css(".ask button"))[0])[0], tab.texts(css(".ask small")).join("")),
+  ]
+}
+
+test "wherever a step takes a salary past its next multiple, the page names the exact one" {
+  set_time_limit(3m)
+  tab = open_tab("/")
+  var named = 0, unnamed = 0
+  for seed in 0..8 {
+    // The target and the best offer are each up to $400 short of the top of a cliff.
+    worker = Worker { ..parent_in(:cliffland), pension_rate: seed * 137 }
+    enough = cutoffs_for(worker)[seed % 2].salary - seed * 57_00
+    var offers = Shortlist()
+    for salary in [enough - 900_00, enough] {
+      offers.add(Terms { salary, pension_rate: worker.pension_rate })
+    }
+
+    entries = Entries {
+      given: :take_home(worker.take_home(enough)),
+      pension_rate: worker.pension_rate,
+    }
+
+    tab.store(:local, "offers", json.encode(offers))
+    tab.store(:local, "entries", json.encode(entries))
+
+    exact = salaries_and_notes(tab).map(shown => shown.0)
+    for (title, step) in [("$100", 100_00), ("$500", 500_00), ("$1,000", 1000_00)] {
+      tab.type(choice, title)
+      for at, (salary, words) in salaries_and_notes(tab) {
+        is_past = salary > exact[at].ceil_div(step) * step
+        expect (seed, title, words.contains(" short")) == (seed, title, is_past)
+        expect (seed, title, amounts_in(words).has(exact[at])) == (seed, title, is_past)
+        if is_past { named += 1 } else { unnamed += 1 }
+      }
+    }
+  }
+
+  expect named >= 10 and unnamed >= 10
 }

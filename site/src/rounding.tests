@@ -107,7 +107,9 @@ test "rounding never takes a worker over a cliff and under their target" {
   enter(tab, "Bonus", "3,000")
   tab.type("Take-home pay", "50,800")
   expect tab.value("Yearly salary") == "65,000"
-  expect note(tab) == "The lowest, in steps of $1,000. It takes home $51,210.00."
+  expect note(tab)
+    == "The lowest, in steps of $1,000. It takes home $51,210.00. "
+      + "The exact salary is $56,824, but rounding that up would fall short."
 }
 
 test "if no multiple within the limit would do, the salary is exact, and the note says so" {

@@ -18,20 +18,40 @@ pub Rounding is Json
 // Whether a salary needs no rounding. At Exact none does, even one with cents.
 pub fn Rounding.allows(self, salary: Cents) -> Bool { self == :exact or salary % @step == 0 }
 
-// The next multiple may be over a cliff, so this looks for the first that still reaches the target.
-// If there's none within the limit, the salary stays as it was found.
-fn Rounding.round_up(self, found: Cents, job: Job, measure: Measure, target: Int) -> Cents {
-  if @allows(found) { return found }
-  salary_to_ask(job, measure, target, own: found, step: @step) else found
+// `exact` is only there if rounding it up would have fallen short, so that `salary` is higher
+// still.
+pub data Rounded { salary: Cents, exact: Cents? = none }
+
+// The exact salary is named just when the rounded one is higher than the first multiple at or above
+// it. That multiple then does fall short.
+spec fn explains_jump(
+  rounded: Rounded,
+  exact: Cents,
+  job: Job,
+  measure: Measure,
+  target: Int,
+  rounding: Rounding,
+) -> Bool {
+  next = exact.ceil_div(rounding.step) * rounding.step
+  if rounded.salary <= next { return rounded.exact is none }
+  rounded.exact == exact and job.value(measure, next) < target
 }
 
-pub fn round_salary_for(worker: Worker, target: Cents, rounding: Rounding) -> Cents? {
+// The next multiple may be over a cliff, so this looks for the first that still reaches the target.
+// If there's none within the limit, the salary stays as it was found.
+fn Rounding.round_up(self, found: Cents, job: Job, measure: Measure, target: Int) -> Rounded {
+  if @allows(found) { return Rounded { salary: found } }
+  salary = salary_to_ask(job, measure, target, own: found, step: @step) else found
+  Rounded { salary, exact: if salary - found > @step { found } else { none } }
+}
+
+pub fn round_salary_for(worker: Worker, target: Cents, rounding: Rounding) -> Rounded? {
   spec exact = salary_for(worker, target)
   claim never panics
   claim terminates
 
   // Rounding never leaves anyone short of their target, or puts it out of their reach.
-  claim if result is some(named) {
+  claim if result?.salary is some(named) {
     named <= worker.top_salary() and worker.take_home(named) >= target
   }
 
@@ -42,14 +62,18 @@ pub fn round_salary_for(worker: Worker, target: Cents, rounding: Rounding) -> Ce
     if salary <= worker.top_salary()
         and salary % rounding.step == 0
         and worker.take_home(salary) >= target {
-      result is some(named)
+      result?.salary is some(named)
         and named <= salary
         and (rounding == :exact or named % rounding.step == 0)
     }
   }
 
-  claim result == exact
-    or (rounding != :exact and result is some(named) and named % rounding.step == 0)
+  claim result?.salary == exact
+    or (rounding != :exact and result?.salary is some(named) and named % rounding.step == 0)
+
+  claim if result is some(rounded) and exact is some(lowest) {
+    explains_jump(rounded, lowest, Job { worker }, :cash_left, target, rounding)
+  }
 
   found = try salary_for(worker, target)
 
@@ -71,19 +95,34 @@ pub spec fn is_round_ask(
   is_lowest_ask(ask, job, measure, target, own, rounding.step)
 }
 
+pub spec fn is_explained_ask(
+  ask: Cents?,
+  named_beside: Cents?,
+  job: Job,
+  measure: Measure,
+  target: Int,
+  own: Cents,
+  rounding: Rounding,
+) -> Bool {
+  salary = ask else return named_beside is none
+  exact = exact_salary_to_ask(job, measure, target, own) else return false
+  explains_jump(Rounded { salary, exact: named_beside }, exact, job, measure, target, rounding)
+}
+
 pub fn round_salary_to_ask(
   job: Job,
   measure: Measure,
   target: Int,
   own: Cents,
   rounding: Rounding,
-) -> Cents? {
+) -> Rounded? {
   claim never panics
   claim terminates
-  claim is_round_ask(result, job, measure, target, own, rounding)
+  claim is_round_ask(result?.salary, job, measure, target, own, rounding)
+  claim is_explained_ask(result?.salary, result?.exact, job, measure, target, own, rounding)
 
   // Nobody is told to ask for a salary that leaves them behind, or for a pay cut.
-  claim if result is some(named) {
+  claim if result?.salary is some(named) {
     own < named <= job.worker.top_salary() and job.value(measure, named) >= target
   }
 

@@ -5,7 +5,7 @@ import ./samples { Toy, ToyCents, full_size_worker, parent_in }
 
 fn at_each_step(worker: Worker, target: Cents) -> List<Int> {
   Rounding.all.map(
-    rounding => round_salary_for(worker, target, rounding) else panic("none was found")
+    rounding => round_salary_for(worker, target, rounding)?.salary else panic("none was found")
   )
 }
 
@@ -21,7 +21,7 @@ test "a multiple that's over a cliff is passed over, for the first that's enough
   worker = parent_in(:cliffland, bonus: 3000_00)
   expect at_each_step(worker, 50_800_00) == [56_824_00, 64_200_00, 64_500_00, 65_000_00]
   expect at_each_step(worker, 50_750_00) == [56_750_00, 56_800_00, 64_500_00, 65_000_00]
-  expect round_salary_to_ask(Job { worker }, :cash_left, 50_800_00, 55_000_00, :thousand)
+  expect round_salary_to_ask(Job { worker }, :cash_left, 50_800_00, 55_000_00, :thousand)?.salary
     == 65_000_00
 }
 
@@ -32,7 +32,8 @@ test "the top of a cliff keeps its cents at Exact, and wherever no multiple catc
   worker.system.schedule.set_rate(3, 10_000)
   expect at_each_step(worker, 50_696_77) == [61_290_32, 61_290_32, 61_290_32, 61_290_32]
   for rounding in Rounding.all {
-    expect round_salary_to_ask(Job { worker }, :cash_left, 50_696_77, 0, rounding) == 61_290_32
+    expect round_salary_to_ask(Job { worker }, :cash_left, 50_696_77, 0, rounding)?.salary
+      == 61_290_32
   }
 }
 
@@ -43,7 +44,7 @@ test "a salary isn't rounded past the limit" {
   expected = [1_940_450_00, 1_940_500_00, 1_940_500_00, 1_940_450_00]
   expect at_each_step(job.worker, target) == expected
   for at, rounding in Rounding.all {
-    expect round_salary_to_ask(job, :cash_left, target, 0, rounding) == expected[at]
+    expect round_salary_to_ask(job, :cash_left, target, 0, rounding)?.salary == expected[at]
     expect round_salary_to_ask(job, :cash_left, max_cents, 0, rounding) is none
     expect round_salary_for(job.worker, max_cents, rounding) is none
   }
@@ -78,13 +79,14 @@ test "under full-size rules, and just under any corner, it rounds as a plain mod
   enough = max(all[seed % all.size] - shortfall, 0)
 
   level = plain_value(job, measure, enough)
-  expect round_salary_to_ask(job, measure, level, enough / 2, rounding)
+  expect round_salary_to_ask(job, measure, level, enough / 2, rounding)?.salary
     == exact_salary_to_ask(job, measure, level, enough / 2)
       .map(exact => plainly_rounded(exact, step, job, measure, level))
 
   target = job.worker.take_home(enough).clamp(0, max_cents)
-  expect round_salary_for(job.worker, target, rounding) == salary_for(job.worker, target)
-    .map(exact => plainly_rounded(exact, step, Job { worker: job.worker }, :cash_left, target))
+  expect round_salary_for(job.worker, target, rounding)?.salary
+    == salary_for(job.worker, target)
+      .map(exact => plainly_rounded(exact, step, Job { worker: job.worker }, :cash_left, target))
 }
 
 fn is_plain_cutoff(worker: Worker, salary: Cents) -> Bool {
@@ -108,7 +110,7 @@ test "at Exact, it asks for what a plain model does by trying every dollar and e
 
   for enough in tried {
     level = plain_value(job, measure, enough)
-    expect round_salary_to_ask(job, measure, level, own, :exact)
+    expect round_salary_to_ask(job, measure, level, own, :exact)?.salary
       == tried.first_where(salary => plain_value(job, measure, salary) >= level)
   }
 }

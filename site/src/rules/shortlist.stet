@@ -5,7 +5,7 @@ import ./jobs { Measure, Terms }
 import ./money { Cents, Rate, max_cents, rate_on }
 import ./payslip { Worker }
 import ./reliefs { Children }
-import ./rounding { Rounding, is_round_ask, round_salary_to_ask }
+import ./rounding { Rounding, is_explained_ask, is_round_ask, round_salary_to_ask }
 import ./system { System }
 import ./traps { is_in_trap }
 
@@ -122,7 +122,8 @@ spec fn removed_and_put_back(list: Shortlist, id: Int) -> Shortlist {
   edited
 }
 
-// `behind` is the gap to the best offer, by the measure that they're compared by.
+// `behind` is the gap to the best offer, by the measure that they're compared by. `exact_ask` is
+// only there if rounding it up would have fallen short.
 pub data Outcome {
   offer: Offer,
   pension: Cents,
@@ -133,6 +134,7 @@ pub data Outcome {
   is_trapped: Bool,
   behind: Int,
   ask: Cents?,
+  exact_ask: Cents?,
 }
 
 pub Outcome is fields.Fields
@@ -185,9 +187,11 @@ pub fn Shortlist.outcomes(
     (job, level) =
       (outcome.offer.terms().job(system, children), outcome.value(measure) + outcome.behind)
     if outcome.behind == 0 {
-      outcome.ask is none
+      outcome.ask is none and outcome.exact_ask is none
     } else {
-      is_round_ask(outcome.ask, job, measure, level, outcome.offer.salary, rounding)
+      own = outcome.offer.salary
+      is_round_ask(outcome.ask, job, measure, level, own, rounding)
+        and is_explained_ask(outcome.ask, outcome.exact_ask, job, measure, level, own, rounding)
     }
   }
 
@@ -196,6 +200,7 @@ pub fn Shortlist.outcomes(
   @offers.map(offer => {
     (job, salary) = (offer.terms().job(system, children), offer.salary)
     behind = best - job.value(measure, salary)
+    ask = if behind > 0 { round_salary_to_ask(job, measure, best, salary, rounding) } else { none }
     Outcome {
       offer,
       pension: job.worker.pension(salary),
@@ -205,11 +210,8 @@ pub fn Shortlist.outcomes(
       total_value: job.value(:total_value, salary),
       is_trapped: is_in_trap(job.worker, salary),
       behind,
-      ask: if behind > 0 {
-        round_salary_to_ask(job, measure, best, salary, rounding)
-      } else {
-        none
-      },
+      ask: ask?.salary,
+      exact_ask: ask?.exact,
     }
   })
 }

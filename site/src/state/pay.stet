@@ -9,7 +9,7 @@ import ../rules/money { Cents, Rate, dollar, max_cents, percent }
 import ../rules/payslip { Worker }
 import ../rules/raises { Raise }
 import ../rules/reliefs { Children }
-import ../rules/rounding { Rounding, round_salary_for }
+import ../rules/rounding { Rounded, Rounding, round_salary_for }
 import ../rules/traps { traps_for }
 import ../wording { shared_limit }
 import ./law
@@ -54,10 +54,12 @@ pub live cutoffs = cutoffs_for(@worker)
 pub live traps = traps_for(@worker)
 
 // This is none while the take-home pay that's wanted is out of reach.
-pub live salary: Cents? = match @entries.given {
-  :salary(entered) => entered
+pub live rounded: Rounded? = match @entries.given {
+  :salary(entered) => Rounded { salary: entered }
   :take_home(target) => round_salary_for(@worker, target, @rounding)
 }
+
+pub live salary: Cents? = @rounded?.salary
 
 pub live terms = @salary.map(found => Terms {
   salary: found,

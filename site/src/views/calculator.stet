@@ -4,7 +4,7 @@ import ../notation { exact_dollars, dollars }
 import ../rules/jobs { Measure }
 import ../rules/money { Cents, max_cents }
 import ../rules/reliefs { Children, max_children }
-import ../rules/rounding { Rounding }
+import ../rules/rounding { Rounded, Rounding }
 import ../state/pay
 import ../wording { shared_limit }
 import ./number_field { LiveField, NumberField }
@@ -26,7 +26,7 @@ pub view Calculator() {
           on.enter={pay.set_salary(value)}
         />
         <small id="salary-note">
-          {salary_note(pay.salary, @in_hand, @is_backward, pay.rounding)}
+          {salary_note(pay.rounded, @in_hand, @is_backward, pay.rounding)}
         </small>
       </label>
       <RoundingChoice/>
@@ -138,8 +138,9 @@ view PayField(
   />
 }
 
-fn salary_note(found: Int?, take_home: Int?, is_backward: Bool, rounding: Rounding) -> Text {
-  (some(salary), some(in_hand)) = (found, take_home) else return "No salary was found."
+fn salary_note(found: Rounded?, take_home: Int?, is_backward: Bool, rounding: Rounding) -> Text {
+  (some(rounded), some(in_hand)) = (found, take_home) else return "No salary was found."
+  salary = rounded.salary
   if not is_backward { return monthly(salary) }
   how_found = if rounding == :exact {
     "The lowest, to the dollar."
@@ -149,7 +150,9 @@ fn salary_note(found: Int?, take_home: Int?, is_backward: Bool, rounding: Roundi
     "Not rounded, since no multiple of {rounding.title} would do."
   }
 
-  "{how_found} It takes home {exact_dollars(in_hand)}."
+  note = "{how_found} It takes home {exact_dollars(in_hand)}."
+  exact = rounded.exact else return note
+  "{note} The exact salary is {dollars(exact)}, but rounding that up would fall short."
 }
 
 fn monthly(yearly: Int) -> Text {

@@ -137,6 +137,9 @@ view Ask(outcome: Outcome) {
         {dollars(salary)}
       </ShowButton>
       if not pay.rounding.allows(salary) { <small>"Not rounded"</small> }
+      if outcome.exact_ask is some(exact) {
+        <small>"{dollars(exact)} would do, but rounding it up falls short"</small>
+      }
     } else if outcome.behind > 0 {
       "No salary would do"
     } else {

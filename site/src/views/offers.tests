@@ -1,5 +1,6 @@
 import json
 import test_tabs { BrowserTab, css, in_row, open_tab, wait }
+import ../rules/countries { Country }
 import ../rules/jobs { Terms }
 import ./helpers { copy_link, enter }
 
@@ -359,7 +360,7 @@ test "a rounded salary to ask for is never over a cliff and still behind" {
   keep_terms(tab, ["55,000", "5", "3,000", "0", "0"])
   expect asks(tab) == ["Nothing to ask", "$56,824"]
   tab.type("Round up to", "$1,000")
-  expect asks(tab) == ["Nothing to ask", "$65,000"]
+  expect asks(tab) == ["Nothing to ask", "$65,000 $56,824 would do, but rounding it up falls short"]
 }
 
 test "a salary to ask for that can't be rounded within the limit is exact, and says so" {
@@ -492,4 +493,29 @@ test "a cutoff is named with its cents beside a rounded salary to ask for" {
   expect asks(tab)[0] == "$68,500 $60,638.30 would do, but rounding it up falls short"
   tab.click("Ask Offer 1 for $68,500")
   expect tab.value("Yearly salary") == "68,500"
+}
+
+test "twenty offers that each name a long exact salary need no sideways scrolling, nor does the note" {
+  set_time_limit(2m)
+  var rules = Country.cliffland.system()
+  rules.credits[1].limit = 1_800_000_00
+  var list = Shortlist()
+  list.add(Terms { salary: 1_894_736_84, pension_rate: 500 })
+  for cents in 1..=19 {
+    list.add(Terms { salary: 1_888_888_00 + cents, pension_rate: 500 })
+  }
+
+  tab = open_tab("/")
+  tab.resize(each(1360, 800, 390), 800)
+  tab.store(:local, "rules", json.encode(rules))
+  tab.store(:local, "offers", json.encode(list))
+  tab.type("Round up to", "$1,000")
+  tab.type("Take-home pay", "1,004,500")
+  if each(false, true) { tab.click("Edit the rules") }
+  tab.focus("Rename Offer 2")
+  expect tab.has_text(css(".ask small"), "$1,894,736.84")
+  expect tab.has_text(css("#salary-note"), "The exact salary")
+  for part in ["html", "#calculator", ".salary", "#offers .in-pane", "#offers td"] {
+    expect (part, tab.overflows_horizontally(css(part))) == (part, false)
+  }
 }

@@ -75,3 +75,39 @@ test "an allowance isn't blamed if losing it brings no tax" {
   expect tab.texts(css("#trap-list .note")).first()
     == "You're up to $3,599.99 worse off, because Child credit stops."
 }
+
+test "a trap names every cutoff inside it, and none that's outside" {
+  tab = open_tab("/")
+  traps = css("#trap-list p")
+  tab.type("Children", "10")
+  expect tab.texts(traps) == [
+    "Between $60,000 and $126,315.79",
+    "You're up to $17,999.99 worse off, because Child credit stops and Childcare grant stops.",
+  ]
+  tab.type("Children", "9")
+  expect tab.texts(css("#trap-list .note")) == [
+    "You're up to $16,199.99 worse off, because Child credit stops.",
+    "You're up to $13,499.99 worse off, because Childcare grant stops.",
+  ]
+
+  var rules = Country.cliffland.system()
+  rules.credits[2].limit = 63_000_00
+  tab.store(:local, "rules", json.encode(rules))
+  tab.type("Children", "2")
+  expect tab.texts(traps) == [
+    "Between $60,000 and $72,982.45",
+    "You're up to $3,599.99 worse off, because Child credit stops and Childcare grant stops.",
+  ]
+}
+
+test "three causes are listed with commas, and an allowance can be one of them" {
+  var rules = Country.cliffland.system()
+  rules.allowances[0].withdrawal = :stops
+  rules.allowances[0].limit = 110_000_00
+  tab = open_tab("/")
+  tab.store(:local, "rules", json.encode(rules))
+  tab.type("Children", "10")
+  expect tab.texts(css("#trap-list .note")) == [
+    "You're up to $17,999.99 worse off, because Child credit stops, Childcare grant stops and Personal allowance stops.",
+  ]
+}

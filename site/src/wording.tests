@@ -1,3 +1,4 @@
+import ./rules/cutoffs { cutoff_of }
 import ./rules/samples { full_size_worker }
 import ./rules/traps { traps_for }
 import ./rules/wobble { wobble_of }
@@ -7,7 +8,22 @@ fn frozen(reliefs: [Relief], worker: Worker, salary: Cents) -> List<Relief> {
   reliefs.map(relief => Relief { name: relief.name, amount: worker.worth(relief, salary) })
 }
 
-test "a trap is blamed on just what would have to change to fill it" (seed: u32) {
+// Whether the relief stops inside the trap, and pay would be higher just there if it didn't.
+fn is_cliff_in(trap: Trap, relief: Relief, is_credit: Bool, worker: Worker) -> Bool {
+  cutoff = cutoff_of(worker, relief) else return false
+  if not trap.edge <= cutoff.salary < (trap.recovery else worker.top_salary()) { return false }
+  var mended = copy worker
+  edit reliefs = if is_credit { mended.system.credits } else { mended.system.allowances }
+  for edit other in reliefs {
+    if other.withdrawal == :stops and other.limit == relief.limit { other.withdrawal = :stays }
+  }
+
+  mended.take_home(cutoff.salary + 1) > worker.take_home(cutoff.salary + 1)
+}
+
+test "a trap is blamed on just what would have to change to fill it, and on each cliff inside it" (
+  seed: u32,
+) {
   // With more children, a frozen relief could be over the largest amount.
   worker = Worker { ..full_size_worker(seed), children: seed % 5 }
   for trap in traps_for(worker) {
@@ -17,13 +33,21 @@ test "a trap is blamed on just what would have to change to fill it" (seed: u32)
     mended.system.credits = frozen(worker.system.credits, worker, trap.edge)
     still_lost = mended.take_home(trap.edge) - mended.take_home(trap.bottom)
 
-    cause = cause_of(trap, worker)
-    expect not cause.is_empty()
-    expect cause.contains("the rates") == (still_lost > wobble_of(worker.system))
+    var expected = List<Text>()
     for at, relief in worker.system.credits + worker.system.allowances {
       shrinks = worker.worth(relief, trap.edge) > worker.worth(relief, trap.bottom) + 1
-      matters = at < worker.system.credits.size or do_allowances_matter
-      expect cause.contains("{relief.name} ") == (shrinks and matters)
+      is_credit = at < worker.system.credits.size
+      matters = is_credit or do_allowances_matter
+      if (shrinks and matters) or is_cliff_in(trap, relief, is_credit, worker) {
+        expected.push("{relief.name} {relief.withdrawal.name}")
+      }
     }
+
+    if still_lost > wobble_of(worker.system) { expected.push("the rates add up to over 100%") }
+    cause = cause_of(trap, worker)
+    expect not cause.is_empty()
+    expect cause.replace(" and ", ", ") == expected.join(", ")
+    expect cause.split_text(" and ").list().size == min(expected.size, 2)
+    expect expected.size == 1 or cause.ends_with(" and {expected[expected.size - 1]}")
   }
 }

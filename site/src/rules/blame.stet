@@ -1,4 +1,6 @@
 // Finds what takes pay down from a trap's edge to its bottom.
+import ./cutoffs { is_cut_off }
+import ./money { Cents }
 import ./payslip { Worker }
 import ./reliefs { Relief }
 import ./traps { Trap }
@@ -8,6 +10,13 @@ import ./wobble { wobble_of }
 pub data Blame { reliefs: List<Relief>, do_rates_lose: Bool }
 
 pub fn blame_for(trap: Trap, worker: Worker) -> Blame {
+  // No credit is cut off inside a trap without being named.
+  claim every credit in worker.system.credits {
+    every salary: Cents {
+      if is_cut_off(worker, credit, salary) and trap.has(salary + 1) { result.reliefs.has(credit) }
+    }
+  }
+
   rules = worker.system
   extra_tax = tax_on_lost_allowances(trap, worker)
   suspects = if extra_tax > 0 { rules.credits + rules.allowances } else { rules.credits }

@@ -8,7 +8,7 @@ import ./search { last_salary_where }
 pub data Cutoff { relief: Relief, salary: Cents }
 
 // One more cent of salary takes away more than a cent of the relief, or any of one that stops.
-spec fn is_cut_off(worker: Worker, relief: Relief, salary: Cents) -> Bool {
+pub spec fn is_cut_off(worker: Worker, relief: Relief, salary: Cents) -> Bool {
   if salary >= worker.top_salary() { return false }
   before = relief.worth(worker.children, worker.income(salary))
   after = relief.worth(worker.children, worker.income(salary + 1))

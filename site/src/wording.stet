@@ -50,5 +50,6 @@ pub fn cause_of(trap: Trap, worker: Worker) -> Text {
   found = blame_for(trap, worker)
   var causes = found.reliefs.map(relief => "{relief.name} {relief.withdrawal.name}")
   if found.do_rates_lose { causes.push("the rates add up to over 100%") }
-  causes.join(" and ")
+  last = causes.pop() else return ""
+  if causes.is_empty() { last } else { "{causes.join(", ")} and {last}" }
 }

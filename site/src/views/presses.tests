@@ -204,3 +204,20 @@ test "a link to a salary gives the one that it showed, even if the rule being ty
   expect tab.value("Yearly salary") == salary and tab.value("Pension") == pension
   expect tab.is_visible("Your own rules")
 }
+
+test "a button beside the rule that's being typed, or one that closes the rules, doesn't lose it" {
+  tab = open_tab("/")
+  tab.click("Edit the rules")
+  (field, text, button, take_home) = each(
+    ("Child credit amount", "1,000", "Child credit for each child", "47,520"),
+    ("Child credit amount", "1,000", css("label:has([aria-label^='Child credit for'])"), "47,520"),
+    ("Band 1 rate", "0", "Remove Band 2", "57,930"),
+    ("Band 1 rate", "0", "Close the rules", "51,120"),
+    ("Band 1 rate", "0", "Edit the rules", "51,120"),
+  )
+  _ = tab.bounding_box(button)  // This moves the test to Chromium, where the focus is real.
+  tab.type(field, text)
+  tab.click(button)
+  expect tab.value("Take-home pay") == take_home
+  expect tab.is_visible("The rules") == not button.ends_with("the rules")
+}

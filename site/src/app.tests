@@ -5,7 +5,7 @@ import ./rules/jobs { Terms }
 import ./rules/money { max_cents }
 import ./rules/payslip { Worker }
 import ./rules/samples { Toy, full_size_worker }
-import ./rules/shortlist { Shortlist }
+import ./views/helpers { keep, store_offers }
 
 with test_tabs
 
@@ -33,7 +33,7 @@ test "the page fits a phone, with the largest salary and the rules open" {
   tab = open_tab("/")
   tab.resize(360, 740)
   tab.type("Yearly salary", "1,999,999.99")
-  tab.click("Keep this salary as an offer")
+  tab.click(keep)
   tab.click("Edit the rules")
   expect not tab.overflows_horizontally(css("html"))
   expect not tab.overflows_horizontally(css("#editor"))
@@ -98,16 +98,13 @@ test "no control saves over work that its tab hasn't heard of" {
   tab = open_tab("/")
   for button in ["Edit the rules", "Add a band", "Add a credit", "Undo"] { tab.click(button) }
   tab.type("Yearly salary", "62500")
-  tab.click("Keep this salary as an offer")
+  tab.click(keep)
 
   var rules = Country.cliffland.system()
   rules.contributions[0].name = "Their fund"
-  var offers = Shortlist()
-  offers.add(Terms { salary: 62_500_00, pension_rate: 500 })
-  offers.add(Terms { salary: 70_000_00 })
-  offers.rename(2, "Their offer")
+  offers = [Terms { salary: 62_500_00, pension_rate: 500 }, Terms { salary: 70_000_00 }]
   tab.store(:local, "rules", json.encode(rules), is_heard: false)
-  tab.store(:local, "offers", json.encode(offers), is_heard: false)
+  store_offers(tab, offers, names: ["Offer 1", "Their offer"], is_heard: false)
   tab.store(:local, "entries", json.encode(pay.Entries { children: 7 }), is_heard: false)
 
   match each(

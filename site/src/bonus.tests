@@ -1,11 +1,10 @@
 // Follows a bonus through every part of the page.
 import test_tabs { BrowserTab, css, open_tab }
-import ./views/helpers { enter }
+import ./views/helpers { enter, slider }
 
 with test_tabs
 
 const reason = "Salary and bonus together are at most $2,000,000."
-const slider = "Salary on the curves"
 
 fn with_bonus(bonus: Str) -> BrowserTab {
   tab = open_tab("/")

@@ -8,14 +8,12 @@ import ./rules/cutoffs { cutoffs_for }
 import ./rules/jobs { Terms }
 import ./rules/payslip { Worker }
 import ./rules/samples { parent_in }
-import ./rules/shortlist { Shortlist }
 import ./state/pay { Entries }
-import ./views/helpers { copy_link, enter }
+import ./views/helpers { copy_link, enter, keep, slider, store_offers }
 
 with test_tabs
 
 const choice = "Round up to"
-const slider = "Salary on the curves"
 
 fn with_step(step: Str) -> BrowserTab {
   tab = open_tab("/")
@@ -66,7 +64,7 @@ test "Keep takes the rounded salary, which the offer still has at Exact" {
   tab.type("Take-home pay", "51,000")
   expect tab.value("Yearly salary") == "65,000"
   expect waterfall_ends(tab) == ["$65,000.00", "$51,210.00"]
-  tab.click("Keep this salary as an offer")
+  tab.click(keep)
   expect tab.texts(css("#offers .terms > span")) == ["$65,000.00"]
   tab.type(choice, "Exact")
   expect tab.texts(css("#offers .terms > span")) == ["$65,000.00"]
@@ -79,7 +77,7 @@ test "a salary that's typed, kept or shown isn't rounded, and nor is a cutoff" {
   expect tab.value("Yearly salary") == "59,123.45" and tab.value("Take-home pay") == "50,203.94"
   expect note(tab) == "About $4,927 a month."
   expect tab.texts(css("#cutoff-list button")) == ["$60,000", "$90,000"]
-  tab.click("Keep this salary as an offer")
+  tab.click(keep)
   expect tab.texts(css("#offers .terms > span")) == ["$59,123.45"]
   tab.type("Take-home pay", "55,000")
   tab.click("Show Offer 1")
@@ -200,17 +198,14 @@ test "wherever a step takes a salary past its next multiple, the page names the 
     // The target and the best offer are each up to $400 short of the top of a cliff.
     worker = Worker { ..parent_in(:cliffland), pension_rate: seed * 137 }
     enough = cutoffs_for(worker)[seed % 2].salary - seed * 57_00
-    var offers = Shortlist()
-    for salary in [enough - 900_00, enough] {
-      offers.add(Terms { salary, pension_rate: worker.pension_rate })
-    }
-
+    offers =
+      [enough - 900_00, enough].map(salary => Terms { salary, pension_rate: worker.pension_rate })
     entries = Entries {
       given: :take_home(worker.take_home(enough)),
       pension_rate: worker.pension_rate,
     }
 
-    tab.store(:local, "offers", json.encode(offers))
+    store_offers(tab, offers)
     tab.store(:local, "entries", json.encode(entries))
 
     exact = salaries_and_notes(tab).map(shown => shown.0)

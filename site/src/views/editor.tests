@@ -1,7 +1,7 @@
 import json
 import test_tabs { BrowserTab, css, open_tab }
 import ../rules/countries { Country }
-import ./helpers { enter }
+import ./helpers { enter, keep }
 
 with test_tabs
 
@@ -183,7 +183,7 @@ test "the middle of every control that Tab reaches is clear of the rules, at any
   tab.resize(each(390, 890, 900), 700)
   tab.focus("Yearly salary")
   rules = tab.bounding_box(css("#editor"))
-  while not tab.is_focused("Keep this salary as an offer") {
+  while not tab.is_focused(keep) {
     tab.press("tab")
     control = tab.bounding_box(css("main :focus"))
     expect control.x + control.width / 2.0 < rules.x or control.y + control.height / 2.0 < rules.y

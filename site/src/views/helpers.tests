@@ -1,4 +1,15 @@
-import test_tabs { BrowserTab, css }
+// What the page's tests share.
+import json
+import test_tabs { BrowserTab, css, open_tab }
+import ../rules/jobs { Terms }
+import ../rules/shortlist { Shortlist }
+
+pub const keep = "Keep this salary as an offer"
+pub const slider = "Salary on the curves"
+
+pub const term_fields: List<Text> = [
+  "Yearly salary", "Pension", "Bonus", "Employer match", "Job costs",
+]
 
 // Returns some of an element's own styles, which the browser keeps in no fixed order.
 pub fn styles(tab: BrowserTab, selector: Str, names: [Str]) -> List<Text> {
@@ -19,4 +30,20 @@ pub fn copy_link(tab: BrowserTab) -> Text {
   tab.click("Copy a link")
   copied = tab.copied() else panic("nothing was copied")
   "/#{copied.cut('#').1 else panic("the link has no fragment")}"
+}
+
+pub fn entered_terms(tab: BrowserTab) -> List<Text> { term_fields.map(field => tab.value(field)) }
+
+// Saves these offers as another tab would. Those past the end of `names` are "Offer 1" and so on.
+pub fn store_offers(tab: BrowserTab, all: [Terms], names: List<Text> = [], is_heard: Bool = true) {
+  var list = Shortlist()
+  for terms in all { list.add(terms) }
+  for at, name in names { list.rename(at + 1, name) }
+  tab.store(:local, "offers", json.encode(list), is_heard: is_heard)
+}
+
+pub fn with_offers(all: [Terms], browser: Str = "tab") -> BrowserTab {
+  tab = open_tab("/", browser: browser)
+  store_offers(tab, all)
+  tab
 }

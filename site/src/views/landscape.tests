@@ -2,11 +2,9 @@ import json
 import test_tabs { BrowserTab, css, open_blank_tab, open_tab }
 import ../rules/countries { Country }
 import ../rules/reliefs { Relief }
-import ./helpers { enter, styles }
+import ./helpers { enter, slider, styles }
 
 with test_tabs
-
-const slider = "Salary on the curves"
 
 fn open_phone() -> BrowserTab {
   tab = open_blank_tab()

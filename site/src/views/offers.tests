@@ -2,19 +2,14 @@ import json
 import test_tabs { BrowserTab, css, in_row, open_tab, wait }
 import ../rules/countries { Country }
 import ../rules/jobs { Terms }
-import ./helpers { copy_link, enter }
+import ./helpers { copy_link, enter, entered_terms, keep, store_offers, term_fields }
 
 with test_tabs
-
-const keep = "Keep this salary as an offer"
-const term_fields: List<Text> = ["Yearly salary", "Pension", "Bonus", "Employer match", "Job costs"]
 
 fn keep_terms(tab: BrowserTab, terms: [Str]) {
   for at, field in term_fields { tab.type(field, terms[at]) }
   tab.click(keep)
 }
-
-fn entered_terms(tab: BrowserTab) -> List<Text> { term_fields.map(field => tab.value(field)) }
 
 fn with_two_offers() -> BrowserTab {
   tab = open_tab("/")
@@ -196,23 +191,22 @@ test "the Undos that are waiting don't keep the last offer covered" {
 
 test "on a phone, many Undos with long names stay in reach, and leave most of the page clear" {
   set_time_limit(2m)
-  var list = Shortlist()
-  for id in 1..=16 {
-    list.add(Terms { salary: id * 1000_00 })
-    list.rename(id, "{id}".pad_end(40, fill: 'W'))
-  }
-
+  long_names = List.filled_by(16, at => "{at + 1}".pad_end(40, fill: 'W'))
   tab = open_tab("/")
   tab.resize(390, 800)
-  tab.store(:local, "offers", json.encode(list))
-  for offer in list.offers { tab.press_in("Remove {offer.name}", "enter") }
+  store_offers(
+    tab,
+    List.filled_by(16, at => Terms { salary: (at + 1) * 1000_00 }),
+    names: long_names,
+  )
+  for name in long_names { tab.press_in("Remove {name}", "enter") }
   expect not tab.overflows_horizontally(css(".toast"))
   expect tab.bounding_box(css(".toasts")).y > 500.0
   for end in ["child", "last-child"] {
     tab.click(css(":nth-{end}(1 of .toast) button", text: "Undo"))
   }
 
-  expect names(tab) == [list.offers[0].name, list.offers[15].name]
+  expect names(tab) == [long_names[0], long_names[15]]
 }
 
 test "any one term makes another offer, for keeping and for Undo, and Show brings back all five" {
@@ -291,18 +285,16 @@ test "the measure isn't in a link, and a link leaves it alone" {
 
 test "twenty offers with the longest figures need no sideways scrolling, and none is cut off" {
   set_time_limit(2m)
-  var list = Shortlist()
-  list.add(Terms { salary: 1_999_999_99, costs: 1 })
-  list.add(Terms { salary: 1 })
+  var offers: List<Terms> = [Terms { salary: 1_999_999_99, costs: 1 }, Terms { salary: 1 }]
   for cents in 1..=9 {
     most = 2_000_000_00 - cents
-    list.add(Terms { salary: most, pension_rate: 9999, match_rate: 9999, costs: most })
-    list.add(Terms { salary: cents, bonus: most, costs: most })
+    offers.push(Terms { salary: most, pension_rate: 9999, match_rate: 9999, costs: most })
+    offers.push(Terms { salary: cents, bonus: most, costs: most })
   }
 
   tab = open_tab("/")
   tab.resize(each(1360, 800, 390), 800)
-  tab.store(:local, "offers", json.encode(list))
+  store_offers(tab, offers)
   if each(false, true) { tab.click("Edit the rules") }
   tab.focus("Rename Offer 1")
   for part in ["html", "#offers .in-pane", "#offers td"] {
@@ -397,7 +389,7 @@ test "offers that tie have nothing to ask for, and one that can't catch up says 
   expect asks(tab) == ["Nothing to ask", "Nothing to ask", "No salary would do"]
 }
 
-test "entries and offers that were saved before the new terms open with those at zero" {
+test "entries and offers that were saved with no bonus, match or costs open with those at zero" {
   tab = open_tab("/")
   tab.store(
     :local,
@@ -499,16 +491,15 @@ test "twenty offers that each name a long exact salary need no sideways scrollin
   set_time_limit(2m)
   var rules = Country.cliffland.system()
   rules.credits[1].limit = 1_800_000_00
-  var list = Shortlist()
-  list.add(Terms { salary: 1_894_736_84, pension_rate: 500 })
+  var offers: List<Terms> = [Terms { salary: 1_894_736_84, pension_rate: 500 }]
   for cents in 1..=19 {
-    list.add(Terms { salary: 1_888_888_00 + cents, pension_rate: 500 })
+    offers.push(Terms { salary: 1_888_888_00 + cents, pension_rate: 500 })
   }
 
   tab = open_tab("/")
   tab.resize(each(1360, 800, 390), 800)
   tab.store(:local, "rules", json.encode(rules))
-  tab.store(:local, "offers", json.encode(list))
+  store_offers(tab, offers)
   tab.type("Round up to", "$1,000")
   tab.type("Take-home pay", "1,004,500")
   if each(false, true) { tab.click("Edit the rules") }

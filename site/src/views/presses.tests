@@ -4,21 +4,12 @@ import test_tabs { BrowserTab, css, open_tab, wait }
 import ../rules/jobs { Terms }
 import ../rules/shortlist { Shortlist }
 import ../state/pay { Entries, Given }
+import ./helpers { entered_terms, keep, term_fields, with_offers }
 
 with test_tabs
 
-const keep = "Keep this salary as an offer"
-const term_fields: List<Text> = ["Yearly salary", "Pension", "Bonus", "Employer match", "Job costs"]
-
-fn with_offers(all: [Terms], browser: Str = "tab") -> BrowserTab {
-  var list = Shortlist()
-  for terms in all { list.add(terms) }
-  tab = open_tab("/", browser: browser)
-  tab.store(:local, "offers", json.encode(list))
-  tab
-}
-
-fn with_mill_and_quay(browser: Str = "tab") -> BrowserTab {
+// Offer 2 has to ask for $66,286 to catch up with Offer 1.
+fn with_an_offer_behind(browser: Str = "tab") -> BrowserTab {
   with_offers(
     [
       Terms { salary: 59_000_00, pension_rate: 500 },
@@ -42,7 +33,7 @@ fn saved_names(tab: BrowserTab) -> List<Text> {
 
 test "Show and a salary to ask for give just their own terms, whatever any field was left with" {
   set_time_limit(3m)
-  tab = with_mill_and_quay()
+  tab = with_an_offer_behind()
   (button, salary, take_home) =
     each(("Show Offer 2", "56,000", "49,520"), ("Ask Offer 2 for $66,286", "66,286", "51,320.14"))
   fields = term_fields + ["Take-home pay"]
@@ -75,12 +66,12 @@ test "Show and a salary to ask for give just their own terms, whatever any field
 }
 
 test "a salary to ask for is the one that was pressed, even if the rule being typed changes it" {
-  tab = with_mill_and_quay()
+  tab = with_an_offer_behind()
   tab.click("Edit the rules")
   (field, text) = each(("Child credit amount", "2,000"), ("Child credit limit", "56,000"))
   tab.type(field, text)
   tab.click("Ask Offer 2 for $66,286")
-  expect term_fields.map(it => tab.value(it)) == ["66,286", "5", "2,000", "3", "1,200"]
+  expect entered_terms(tab) == ["66,286", "5", "2,000", "3", "1,200"]
   expect tab.is_focused(css("#calculator")) and tab.bounding_box("Yearly salary").y >= 0.0
   expect tab.count("Ask Offer 2 for $66,286") == 0
   tab.reload()
@@ -135,7 +126,7 @@ test "with any edit open, each kind of button does what it would once the field 
     ("Pension", "101", "7x"),
   )
 
-  (hurried, patient) = (with_mill_and_quay(), with_mill_and_quay(browser: "patient"))
+  (hurried, patient) = (with_an_offer_behind(), with_an_offer_behind(browser: "patient"))
   for tab in [hurried, patient] {
     tab.resize(1360, 800)
     for button in ["Offer", "Edit the rules"] { tab.click(button) }

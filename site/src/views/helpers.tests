@@ -47,3 +47,37 @@ pub fn with_offers(all: [Terms], browser: Str = "tab") -> BrowserTab {
   store_offers(tab, all)
   tab
 }
+
+pub fn keep_terms(tab: BrowserTab, terms: [Str]) {
+  for at, field in term_fields { tab.type(field, terms[at]) }
+  tab.click(keep)
+}
+
+pub fn with_two_offers() -> BrowserTab {
+  tab = open_tab("/")
+  tab.click(keep)
+  tab.type("Yearly salary", "62500")
+  tab.type("Pension", "4")
+  tab.click(keep)
+  tab
+}
+
+pub fn with_mill_harbor_and_quay() -> BrowserTab {
+  tab = open_tab("/")
+  keep_terms(tab, ["59,000", "5", "0", "0", "0"])
+  keep_terms(tab, ["63,000", "5", "0", "5", "600"])
+  keep_terms(tab, ["56,000", "5", "2,000", "3", "1,200"])
+  for at, name in ["Mill", "Harbor", "Quay"] { enter(tab, "Rename Offer {at + 1}", name) }
+  tab
+}
+
+pub fn compare_by(tab: BrowserTab, title: Str) { tab.click(css(".segmented button", text: title)) }
+pub fn gaps(tab: BrowserTab) -> List<Text> { tab.texts(css("#offers :is(.success, .loss)")) }
+pub fn asks(tab: BrowserTab) -> List<Text> { tab.texts(css("#offers .ask")) }
+
+pub fn offer_names(tab: BrowserTab) -> List<Text> {
+  List.filled_by(
+    tab.count(css("#offers .name")),
+    row => tab.value(css("#offers tr[aria-rowindex='{row + 2}'] .name")),
+  )
+}

@@ -4,7 +4,10 @@ import test_tabs { BrowserTab, css, open_tab, wait }
 import ../rules/jobs { Terms }
 import ../rules/shortlist { Shortlist }
 import ../state/pay { Entries, Given }
-import ./helpers { entered_terms, keep, term_fields, with_offers }
+import ./helpers {
+  enter, entered_terms, keep, keep_terms, offer_names, term_fields, with_mill_harbor_and_quay,
+  with_offers,
+}
 
 with test_tabs
 
@@ -29,6 +32,35 @@ fn saved_names(tab: BrowserTab) -> List<Text> {
   saved = tab.stored(:local, "offers") else panic("no offers were saved")
   list = json.try_decode<Shortlist>(saved) else panic("the offers can't be read")
   list.offers.map(offer => offer.name)
+}
+
+test "an emptied or refused pension doesn't outlast a salary to ask for, or Show" {
+  tab = open_tab("/")
+  tab.click(keep)
+  tab.type("Yearly salary", "63,000")
+  tab.click(keep)
+  enter(tab, "Pension", "5.5")
+  for _ in 0..3 { tab.press("backspace") }
+  tab.click("Ask Offer 2 for $65,960")
+  expect tab.value("Pension") == "5" and tab.value("Take-home pay") == "50,120.40"
+
+  enter(tab, "Pension", "8")
+  tab.type("Pension", "5,5")
+  tab.click("Show Offer 1")
+  expect tab.value("Pension") == "5" and tab.value("Take-home pay") == "50,120"
+}
+
+test "Show ends a target, even if the salary that it found has just been deleted" {
+  tab = open_tab("/")
+  tab.type("Round up to", "$500")
+  keep_terms(tab, ["75,500", "10", "0", "0", "0"])
+  tab.type("Pension", "5")
+  enter(tab, "Take-home pay", "55,000")
+  tab.type("Yearly salary", "")
+  tab.click("Show Offer 1")
+  expect entered_terms(tab) == ["75,500", "10", "0", "0", "0"]
+  expect tab.value("Take-home pay") == "52,970"
+  expect tab.has_text(css("#take-home-note"), "Or type a target.")
 }
 
 test "Show and a salary to ask for give just their own terms, whatever any field was left with" {
@@ -78,6 +110,14 @@ test "a salary to ask for is the one that was pressed, even if the rule being ty
   expect tab.value(field) == text
 }
 
+test "an offer can be kept straight after typing a raise" {
+  tab = open_tab("/")
+  tab.resize(390, 2600)
+  tab.type("Next raise", "100")
+  tab.click(keep)
+  expect tab.is_visible("Rename Offer 1")
+}
+
 test "one click on Keep applies a rule that's being typed, and keeps the offer" {
   (width, height, limit, take_home) =
     each((1360, 900, "84,000", "$50,120.00"), (1920, 1080, "55,000", "$46,520.00"))
@@ -93,6 +133,16 @@ test "one click on Keep applies a rule that's being typed, and keeps the offer" 
   expect tab.texts(css("#offers .take-home")) == [take_home]
 }
 
+test "a new name that sorts its row elsewhere doesn't make a click on that row miss" {
+  tab = with_mill_harbor_and_quay()
+  tab.click("Offer")
+  tab.type("Rename Harbor", "Wharf")
+  (button, salary) = each(("Show Harbor", "63,000"), ("Ask Harbor for $67,184", "67,184"))
+  tab.click(button)
+  expect tab.value("Yearly salary") == salary and offer_names(tab) == ["Mill", "Quay", "Wharf"]
+  expect tab.bounding_box("Yearly salary").y >= 0.0
+}
+
 test "one click or tap on Remove renames an offer and removes it, however far that sorts its row" {
   count = each(2, 60)
   tab = with_offers(List.filled_by(count, at => Terms {
@@ -106,6 +156,18 @@ test "one click or tap on Remove renames an offer and removes it, however far th
   expect saved_names(tab) == List.filled_by(count - 1, at => "Offer {at + 2}")
   tab.click("Undo")
   expect saved_names(tab).size == count and saved_names(tab)[0] == "Zed"
+}
+
+test "Undo isn't moved from under the pointer by the refusal of what was being typed" {
+  // A fourth notice would replace the oldest of these three.
+  tab = open_tab("/")
+  for button in [keep, "Copy a link", "Copy a link", "Copy a link"] { tab.click(button) }
+  tab.press_in("Remove Offer 1", "enter")
+  tab.type("Pension", "101")
+  tab.click("Undo")
+  expect offer_names(tab) == ["Offer 1"]
+  tab.press("tab")
+  expect tab.value("Pension") == "5"
 }
 
 // All that a click or an entry can change.

@@ -1,36 +1,9 @@
 import ./countries { Country }
+import ./model { is_plain_cutoff, plain_value }
 import ./money { Rate, max_cents }
 import ./payslip { Worker }
-import ./reliefs { Relief }
+import ./rounding { round_salary_to_ask }
 import ./samples { Toy, ToyCents, full_size_worker, parent_in }
-
-// This model follows the README's words, and shares no arithmetic with the rules.
-pub fn plain_value(job: Job, measure: Measure, salary: Int) -> Int {
-  Worker { system, pension_rate, children, bonus } = job.worker
-  pension = plain_share(salary, pension_rate)
-  income = salary + bonus - pension
-  taxable = income - system.allowances.sum(rule => plain_worth(rule, children, income))
-  var cash = income + system.credits.sum(rule => plain_worth(rule, children, income)) - job.costs
-  for band in system.schedule.bands {
-    cash -= plain_share(taxable.clamp(band.from, band.to) - band.from, band.rate)
-  }
-
-  for band in system.contributions.map(rule => rule.band) {
-    cash -= plain_share((salary + bonus).clamp(band.from, band.to) - band.from, band.rate)
-  }
-
-  if measure == :cash_left { return cash }
-  cash + pension + min(pension, plain_share(salary, job.match_rate))
-}
-
-fn plain_share(amount: Int, rate: Int) -> Int { (amount * rate + 5000) / 10_000 }
-
-fn plain_worth(rule: Relief, children: Int, income: Int) -> Int {
-  full = rule.amount * (if rule.is_per_child { children } else { 1 })
-  if income <= rule.limit or rule.withdrawal == :stays { return full }
-  if rule.withdrawal == :stops { return 0 }
-  max(full - plain_share(income - rule.limit, rule.fade_rate), 0)
-}
 
 test "a pay cut is never asked for, though one would do" {
   harbor = Job { worker: parent_in(:cliffland), match_rate: 500, costs: 600_00 }
@@ -68,6 +41,25 @@ test "it finds what a plain model does by trying every dollar" (
   target = plain_value(job, measure, lowest + Int(raise) * 100)
   while plain_value(job, measure, lowest) < target { lowest += 100 }
   expect salary_to_ask(job, measure, target, own) == lowest
+}
+
+test "at Exact, it asks for what a plain model does by trying every dollar and every cutoff" (
+  toy: Toy,
+  match_rate: Rate,
+  measure: Measure,
+  own: ToyCents,
+) {
+  job = Job { worker: toy.worker(), match_rate }
+  var tried = List<Cents>()
+  for salary in own + 1..=50_00 {
+    if salary % 100 == 0 or is_plain_cutoff(job.worker, salary) { tried.push(salary) }
+  }
+
+  for enough in tried {
+    level = plain_value(job, measure, enough)
+    expect round_salary_to_ask(job, measure, level, own, :exact)?.salary
+      == tried.first_where(salary => plain_value(job, measure, salary) >= level)
+  }
 }
 
 test "under full-size rules, the model is level at the salary asked for, and not just below it" (

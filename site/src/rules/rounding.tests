@@ -1,7 +1,7 @@
-import ./asking { plain_value }
 import ./corners { corners_for }
+import ./model { plain_value }
 import ./money { Rate, max_cents }
-import ./samples { Toy, ToyCents, full_size_worker, parent_in }
+import ./samples { full_size_worker, parent_in }
 
 fn at_each_step(worker: Worker, target: Cents) -> List<Int> {
   Rounding.all.map(
@@ -87,30 +87,4 @@ test "under full-size rules, and just under any corner, it rounds as a plain mod
   expect round_salary_for(job.worker, target, rounding)?.salary
     == salary_for(job.worker, target)
       .map(exact => plainly_rounded(exact, step, Job { worker: job.worker }, :cash_left, target))
-}
-
-fn is_plain_cutoff(worker: Worker, salary: Cents) -> Bool {
-  (worker.system.credits + worker.system.allowances).any(
-    rule => rule.withdrawal == :stops
-      and worker.worth(rule, salary) > worker.worth(rule, salary + 1)
-  )
-}
-
-test "at Exact, it asks for what a plain model does by trying every dollar and every cutoff" (
-  toy: Toy,
-  match_rate: Rate,
-  measure: Measure,
-  own: ToyCents,
-) {
-  job = Job { worker: toy.worker(), match_rate }
-  var tried = List<Cents>()
-  for salary in own + 1..=50_00 {
-    if salary % 100 == 0 or is_plain_cutoff(job.worker, salary) { tried.push(salary) }
-  }
-
-  for enough in tried {
-    level = plain_value(job, measure, enough)
-    expect round_salary_to_ask(job, measure, level, own, :exact)?.salary
-      == tried.first_where(salary => plain_value(job, measure, salary) >= level)
-  }
 }

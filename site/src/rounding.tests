@@ -175,6 +175,18 @@ test "the note names the exact salary where rounding that up would fall short, a
   expect note(tab) == "The lowest, in steps of $500. It takes home $50,656.00."
 }
 
+test "the note names an exact salary with its cents, if that's the top of a cliff" {
+  tab = open_tab("/")
+  tab.type("Pension", "6")
+  tab.type("Take-home pay", "50,748.94")
+  expect tab.value("Yearly salary") == "60,638.30"
+  tab.type(choice, "$1,000")
+  expect tab.value("Yearly salary") == "69,000"
+  expect note(tab)
+    == "The lowest, in steps of $1,000. It takes home $51,196.00. "
+      + "The exact salary is $60,638.30, but rounding that up would fall short."
+}
+
 fn amounts_in(text: Str) -> List<Int> {
   text.words()
     .list()

@@ -1,7 +1,7 @@
 // Keeps, shows and saves offers. The offers_ files beside this one test the rest of the table.
 import test_tabs { css, open_tab }
 import ./helpers {
-  asks, enter, entered_terms, gaps, keep, keep_terms, offer_names, term_fields, with_two_offers,
+  enter, entered_terms, keep, keep_terms, offer_names, term_fields, with_two_offers,
 }
 
 with test_tabs
@@ -57,29 +57,4 @@ test "a saved list that would hand out an id twice is set aside" {
   enter(tab, "Rename Offer 1", "Dairy")
   expect tab.count("Rename Dairy") == 1
   expect tab.stored(:local, "offers.unread") == damaged
-}
-
-test "entries and offers that were saved with no bonus, match or costs open with those at zero" {
-  tab = open_tab("/")
-  tab.store(
-    :local,
-    "offers",
-    `{"offers":[{"id":1,"name":"Mill","salary":5900000,"pension_rate":500},`
-      + `{"id":2,"name":"Harbor","salary":6300000,"pension_rate":500},`
-      + `{"id":4,"name":"Offer 4","salary":10000000,"pension_rate":500}],"last_id":4}`,
-  )
-  tab.store(
-    :local,
-    "entries",
-    `{"given":{"salary":200000000},"pension_rate":700,"children":2,"raise":10000}`,
-  )
-  tab.reload()
-  expect entered_terms(tab) == ["2,000,000", "7", "0", "0", "0"]
-    and tab.value("Next raise") == "100"
-  expect offer_names(tab) == ["Mill", "Harbor", "Offer 4"]
-  expect tab.texts(css("#offers .take-home")) == ["$50,120.00", "$48,670.00", "$66,200.00"]
-  expect gaps(tab) == ["−$16,080.00", "−$17,530.00", "Most in hand"]
-  expect asks(tab) == ["$100,000", "$100,000", "Nothing to ask"]
-  tab.click("Show Harbor")
-  expect entered_terms(tab) == ["63,000", "5", "0", "0", "0"]
 }

@@ -113,6 +113,39 @@ test "a cutoff is named with its cents beside a rounded salary to ask for" {
   expect tab.value("Yearly salary") == "68,500"
 }
 
+test "a cutoff is named beside a rounded salary to ask for by total value too" {
+  tab = with_an_offer_at_a_cutoff()
+  compare_by(tab, "Total value")
+  for (step, salary) in [("$100", "$67,300"), ("$500", "$67,500")] {
+    tab.type("Round up to", step)
+    expect asks(tab)[0] == "{salary} $60,638.30 would do, but rounding it up falls short"
+  }
+}
+
+test "an allowance's cutoff is asked for, or named, as a credit's is" {
+  tab = open_tab("/")
+  tab.click("Edit the rules")
+  tab.type("Personal allowance as income rises", "It stops")
+  tab.type("Yearly salary", "100,000")
+  for button in [keep, css("#cutoff-list button", text: "$105,263.16"), keep] { tab.click(button) }
+  expect tab.texts(css("#offers .take-home")) == ["$66,200.00", "$69,200.00"]
+  expect asks(tab) == ["$105,263.16", "Nothing to ask"]
+  tab.type("Round up to", "$1,000")
+  expect asks(tab)[0] == "$114,000 $105,263.16 would do, but rounding it up falls short"
+}
+
+test "an offer in a trap that fades have dug asks for the far side, which rounds with no jump" {
+  tab = open_tab("/")
+  for button in ["Tax system", "Slopia"] { tab.click(button) }
+  keep_terms(tab, ["26,000", "0", "0", "0", "0"])
+  keep_terms(tab, ["30,000", "0", "0", "0", "0"])
+  expect gaps(tab) == ["Most in hand", "−$1,000.00"]
+  expect tab.texts(css("#offers tr[aria-rowindex='3'] .danger")) == ["In a trap"]
+  expect asks(tab) == ["Nothing to ask", "$50,286"]
+  tab.type("Round up to", "$500")
+  expect asks(tab) == ["Nothing to ask", "$50,500"]
+}
+
 test "a salary to ask for that can't be rounded within the limit is exact, and says so" {
   tab = open_tab("/")
   keep_terms(tab, ["400", "5", "1,999,500", "0", "0"])

@@ -78,3 +78,18 @@ test "the measure isn't in a link, and a link leaves it alone" {
   tab.visit(link)
   expect tab.texts(css("#offers [aria-pressed='true']")) == ["Total value"]
 }
+
+test "a column sorts by its figures, and offers with no salary to ask for stay last" {
+  tab = with_mill_harbor_and_quay()
+  keep_terms(tab, ["59,000", "100", "0", "0", "0"])
+  tab.click("Salary to ask for")
+  expect asks(tab) == ["$66,286", "$67,184", "Nothing to ask", "No salary would do"]
+  tab.click("Salary to ask for")
+  expect asks(tab) == ["$67,184", "$66,286", "Nothing to ask", "No salary would do"]
+  tab.click("Salary")
+  expect tab.texts(css("#offers .terms > span"))
+    == ["$56,000.00", "$59,000.00", "$59,000.00", "$63,000.00"]
+  tab.click("Against the best")
+  expect tab.texts(css("#offers .take-home"))
+    == ["$50,120.00", "$49,520.00", "$48,670.00", "$4,880.00"]
+}

@@ -118,6 +118,15 @@ test "an offer can be kept straight after typing a raise" {
   expect tab.is_visible("Rename Offer 1")
 }
 
+test "one click on Keep refuses a salary that can't be read, and keeps the one from before" {
+  tab = open_tab("/")
+  tab.type("Yearly salary", "52,5k")
+  tab.click(keep)
+  expect tab.is_visible("“52,5k” wasn't used. Commas are for thousands, and cents take a point.")
+  expect tab.texts(css("#offers .terms > span")) == ["$59,000.00"]
+  expect tab.texts(css("#offers .take-home")) == ["$50,120.00"]
+}
+
 test "one click on Keep applies a rule that's being typed, and keeps the offer" {
   (width, height, limit, take_home) =
     each((1360, 900, "84,000", "$50,120.00"), (1920, 1080, "55,000", "$46,520.00"))

@@ -1,7 +1,8 @@
+import format { Flat }
 import json
 import test_tabs { BrowserTab, css, open_tab }
 import ./rules/countries { Country }
-import ./rules/jobs { Terms }
+import ./rules/jobs { Extras, Terms }
 import ./rules/money { max_cents }
 import ./rules/payslip { Worker }
 import ./rules/samples { Toy, full_size_worker }
@@ -14,7 +15,7 @@ fn open_as(worker: Worker, salary: Cents) -> BrowserTab {
     given: :salary(salary),
     pension_rate: worker.pension_rate,
     children: worker.children,
-    bonus: worker.bonus,
+    extras: Flat(Extras { bonus: worker.bonus }),
   }
 
   tab = open_tab("/")
@@ -102,7 +103,10 @@ test "no control saves over work that its tab hasn't heard of" {
 
   var rules = Country.cliffland.system()
   rules.contributions[0].name = "Their fund"
-  offers = [Terms { salary: 62_500_00, pension_rate: 500 }, Terms { salary: 70_000_00 }]
+  offers = [
+    Terms { salary: 62_500_00, pension_rate: 500 },
+    Terms { salary: 70_000_00, pension_rate: 0 },
+  ]
   tab.store(:local, "rules", json.encode(rules), is_heard: false)
   store_offers(tab, offers, names: ["Offer 1", "Their offer"], is_heard: false)
   tab.store(:local, "entries", json.encode(pay.Entries { children: 7 }), is_heard: false)

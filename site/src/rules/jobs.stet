@@ -1,6 +1,7 @@
 // What a job is worth beyond its take-home pay.
+import format { Flat }
 import json { Json }
-import ./money { Cents, Rate, max_cents, rate_on, share }
+import ./money { Cents, Rate, rate_on, room_beside, share }
 import ./payslip { Worker }
 import ./reliefs { Children }
 import ./system { System }
@@ -40,16 +41,16 @@ pub fn Job.value(self, measure: Measure, salary: Cents) -> Int {
   }
 }
 
-// Two offers are the same just if their terms are.
-pub data Terms {
-  salary: Cents,
-  pension_rate: Rate = 0,
-  bonus: Cents = 0,
-  match_rate: Rate = 0,
-  costs: Cents = 0,
-} where salary + bonus <= max_cents
+// These are the terms that a job may not have. A new term goes here, with a default for what was
+// saved without it, and then offers, entries and links all carry it.
+pub data Extras { bonus: Cents = 0, match_rate: Rate = 0, costs: Cents = 0 }
+
+// Two offers are the same just if their terms are. `Flat` saves a record's fields among its
+// owner's, which is where saved offers and links have them.
+pub data Terms { salary: Cents, pension_rate: Rate, extras: Flat<Extras> = Flat(Extras {}) }
+  where salary <= room_beside(extras.value.bonus)
 
 pub fn Terms.job(self, system: System, children: Children) -> Job {
-  Terms { pension_rate, bonus, match_rate, costs, .. } = self
-  Job { worker: Worker { system, pension_rate, children, bonus }, match_rate, costs }
+  Extras { bonus, match_rate, costs } = @extras.value
+  Job { worker: Worker { system, pension_rate: @pension_rate, children, bonus }, match_rate, costs }
 }

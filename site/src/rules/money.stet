@@ -10,6 +10,9 @@ pub const max_cents = 2_000_000 * dollar
 pub type Cents = Int where 0 <= it <= max_cents
 pub type Rate = Int where 0 <= it <= full_rate
 
+// Salary and bonus share one limit. Given either, this returns the most that the other can be.
+pub fn room_beside(pay: Cents) -> Cents { max_cents - pay }
+
 // This is how claims say "a rate on an amount", so that they don't rest on the code's own rounding.
 pub spec fn rate_on(amount: Int, rate: Int) -> Int {
   exact = amount * rate

@@ -1,6 +1,6 @@
 // Works forward, from a salary to take-home pay.
 import ./bands { Band, max_bands, tax_keeps_pace }
-import ./money { Cents, Rate, max_cents, rate_on, share }
+import ./money { Cents, Rate, max_cents, rate_on, room_beside, share }
 import ./reliefs { Children, Relief }
 import ./system { Contribution, System, max_rules }
 
@@ -9,11 +9,11 @@ const max_lines = 1 + max_bands + 2 * max_rules
 // This is all that turns a salary into take-home pay. `pension_rate` is a share of the salary.
 pub data Worker { system: System, pension_rate: Rate = 0, children: Children = 0, bonus: Cents = 0 }
 
-// Salary and bonus share one limit, so no higher salary than this has a payslip.
+// No higher salary than this has a payslip.
 pub fn Worker.top_salary(self) -> Cents {
   claim result + @bonus == 2_000_000_00
 
-  max_cents - @bonus
+  room_beside(@bonus)
 }
 
 // Contributions go by this.

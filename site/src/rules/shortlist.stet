@@ -1,28 +1,16 @@
 // Job offers that are kept to be weighed against each other.
 import fields
+import format { Flat }
 import json { Json }
-import ./jobs { Measure, Terms }
-import ./money { Cents, Rate, max_cents, rate_on }
+import ./jobs { Extras, Measure, Terms }
+import ./money { Cents, rate_on }
 import ./payslip { Worker }
 import ./reliefs { Children }
 import ./rounding { Rounding, is_explained_ask, is_round_ask, round_salary_to_ask }
 import ./system { System }
 import ./traps { is_in_trap }
 
-pub data Offer {
-  id: Int,
-  name: Text,
-  salary: Cents,
-  pension_rate: Rate,
-  bonus: Cents = 0,
-  match_rate: Rate = 0,
-  costs: Cents = 0,
-} where salary + bonus <= max_cents
-
-pub fn Offer.terms(self) -> Terms {
-  Offer { salary, pension_rate, bonus, match_rate, costs, .. } = self
-  Terms { salary, pension_rate, bonus, match_rate, costs }
-}
+pub data Offer { id: Int, name: Text, terms: Flat<Terms> }
 
 pub type Shortlist { pub readonly offers: List<Offer> = [], last_id: Int = 0 }
   // No two offers share an id, so renaming or removing one never touches another.
@@ -35,20 +23,20 @@ pub Shortlist is Json
 
 pub fn Shortlist.new() -> Shortlist { Shortlist {} }
 
-pub fn Shortlist.has(self, terms: Terms) -> Bool { @offers.any(offer => offer.terms() == terms) }
+pub fn Shortlist.has(self, terms: Terms) -> Bool {
+  @offers.any(offer => offer.terms.value == terms)
+}
 
 pub fn Shortlist.add(edit self, terms: Terms) {
-  spec is_new = every offer in old @offers { offer.terms() != terms }
+  spec is_new = every offer in old @offers { offer.terms.value != terms }
 
   claim @offers.size == old @offers.size + (if is_new { 1 } else { 0 })
   claim @offers[..old @offers.size] == old @offers
-  claim any offer in @offers { offer.terms() == terms }
+  claim any offer in @offers { offer.terms.value == terms }
 
   if @has(terms) { return }
-  Terms { salary, pension_rate, bonus, match_rate, costs } = terms
   @last_id += 1
-  name = "Offer {@last_id}"
-  @offers.push(Offer { id: @last_id, name, salary, pension_rate, bonus, match_rate, costs })
+  @offers.push(Offer { id: @last_id, name: "Offer {@last_id}", terms: Flat(terms) })
 }
 
 pub fn Shortlist.rename(edit self, id: Int, name: Str) {
@@ -83,7 +71,7 @@ fn Removal.goes_before(self, other: Offer) -> Bool {
 
 // Whether the other offer has the same terms, and has been kept since the removal.
 fn Removal.is_replaced_by(self, other: Offer) -> Bool {
-  other.terms() == @offer.terms() and not @before.has(other) and not @after.has(other)
+  other.terms == @offer.terms and not @before.has(other) and not @after.has(other)
 }
 
 // Returns false if the offer has been replaced.
@@ -144,7 +132,8 @@ spec fn Outcome.value(self, measure: Measure) -> Int {
 }
 
 spec fn has_own_figures(outcome: Outcome, system: System, children: Children) -> Bool {
-  Offer { salary, pension_rate, bonus, match_rate, costs, .. } = outcome.offer
+  Terms { salary, pension_rate, extras } = outcome.offer.terms.value
+  Extras { bonus, match_rate, costs } = extras.value
   hired = Worker { system, pension_rate, children, bonus }
   outcome.take_home == hired.take_home(salary)
     and outcome.is_trapped == is_in_trap(hired, salary)
@@ -185,20 +174,22 @@ pub fn Shortlist.outcomes(
   // of them will do. No other is told any.
   claim every outcome in result {
     (job, level) =
-      (outcome.offer.terms().job(system, children), outcome.value(measure) + outcome.behind)
+      (outcome.offer.terms.value.job(system, children), outcome.value(measure) + outcome.behind)
     if outcome.behind == 0 {
       outcome.ask is none and outcome.exact_ask is none
     } else {
-      own = outcome.offer.salary
+      own = outcome.offer.terms.value.salary
       is_round_ask(outcome.ask, job, measure, level, own, rounding)
         and is_explained_ask(outcome.ask, outcome.exact_ask, job, measure, level, own, rounding)
     }
   }
 
-  values = @offers.map(offer => offer.terms().job(system, children).value(measure, offer.salary))
+  values = @offers.map(
+    offer => offer.terms.value.job(system, children).value(measure, offer.terms.value.salary)
+  )
   best = values.max() else return []
   @offers.map(offer => {
-    (job, salary) = (offer.terms().job(system, children), offer.salary)
+    (job, salary) = (offer.terms.value.job(system, children), offer.terms.value.salary)
     behind = best - job.value(measure, salary)
     ask = if behind > 0 { round_salary_to_ask(job, measure, best, salary, rounding) } else { none }
     Outcome {

@@ -1,12 +1,12 @@
 // What the worker has entered about their own pay, and all that follows from it.
+import format { Flat }
 import json { Json }
 import storage
 import widgets/toasts
 import ../rules/corners { corners_for }
 import ../rules/cutoffs { cutoffs_for }
-import ../rules/jobs { Job, Terms }
-import ../rules/money { Cents, Rate, dollar, max_cents, percent }
-import ../rules/payslip { Worker }
+import ../rules/jobs { Extras, Terms }
+import ../rules/money { Cents, Rate, dollar, max_cents, percent, room_beside }
 import ../rules/raises { Raise }
 import ../rules/reliefs { Children }
 import ../rules/rounding { Rounded, Rounding, round_salary_for }
@@ -18,37 +18,37 @@ import ./law
 pub type Given = salary(Cents) | take_home(Cents)
 
 // A target goes with any bonus, since its salary is looked for in what the bonus leaves.
-fn Given.goes_with(self, bonus: Cents) -> Bool {
-  if self is :salary(entered) { entered + bonus <= max_cents } else { true }
+pub fn Given.top_bonus(self) -> Cents {
+  if self is :salary(entered) { room_beside(entered) } else { max_cents }
 }
 
+// This can't hold a whole Terms. Its salary may be a target's, and its pension rate has a default,
+// which a saved offer's doesn't.
 pub data Entries {
   given: Given = :salary(59_000 * dollar),
   pension_rate: Rate = 5 * percent,
   children: Children = 2,
   raise: Raise = 2500 * dollar,
-  bonus: Cents = 0,
-  match_rate: Rate = 0,
-  costs: Cents = 0,
+  extras: Flat<Extras> = Flat(Extras {}),
   rounding: Rounding = :exact,
-} where given.goes_with(bonus)
+} where extras.value.bonus <= given.top_bonus()
 
 pub Entries is Json
+
+fn Entries.terms_at(self, salary: Cents) -> Terms {
+  Terms { salary, pension_rate: @pension_rate, extras: @extras }
+}
 
 live saved = storage.slot("entries", Entries {})
 
 pub live entries = @saved.value
 pub live children = @entries.children
+pub live extras = @entries.extras.value
 pub live rounding = @entries.rounding
 
-pub live worker = Worker {
-  system: law.rules,
-  pension_rate: @entries.pension_rate,
-  children: @children,
-  bonus: @entries.bonus,
-}
-
-pub live job = Job { worker: @worker, match_rate: @entries.match_rate, costs: @entries.costs }
+// A job is the same at any salary, so there's one even while a target is out of reach.
+pub live job = @entries.terms_at(0).job(law.rules, @children)
+pub live worker = @job.worker
 pub live corners = corners_for(@worker)
 pub live cutoffs = cutoffs_for(@worker)
 pub live traps = traps_for(@worker)
@@ -60,14 +60,7 @@ pub live rounded: Rounded? = match @entries.given {
 }
 
 pub live salary: Cents? = @rounded?.salary
-
-pub live terms = @salary.map(found => Terms {
-  salary: found,
-  pension_rate: @entries.pension_rate,
-  bonus: @entries.bonus,
-  match_rate: @entries.match_rate,
-  costs: @entries.costs,
-})
+pub live terms = @salary.map(found => @entries.terms_at(found))
 
 // Whether someone has entries of their own that aren't these, even ones that this tab has missed.
 pub fn would_be_lost_to(others: Entries) -> Bool {
@@ -78,9 +71,14 @@ pub fn would_be_lost_to(others: Entries) -> Bool {
 // The fields keep to the limit, but another tab may have taken up the room that they counted on.
 fn set_pay(given: Given? = none, bonus: Cents? = none) -> ignorable Bool {
   does_fit = @saved.change(it => {
-    (next_given, next_bonus) = (given else it.given, bonus else it.bonus)
-    if not next_given.goes_with(next_bonus) { return false }
-    it = Entries { ..it, given: next_given, bonus: next_bonus }
+    (next_given, next_bonus) = (given else it.given, bonus else it.extras.value.bonus)
+    if next_bonus > next_given.top_bonus() { return false }
+    it = Entries {
+      ..it,
+      given: next_given,
+      extras: Flat(Extras { ..it.extras.value, bonus: next_bonus }),
+    }
+
     true
   })
 
@@ -94,16 +92,20 @@ pub fn set_bonus(cents: Cents) { set_pay(bonus: cents) }
 pub fn set_salary(cents: Cents) { set_given(:salary(cents)) }
 pub fn set_target(cents: Cents) { set_given(:take_home(cents)) }
 pub fn set_pension_rate(rate: Rate) { @saved.change(it => it.pension_rate = rate) }
-pub fn set_match_rate(rate: Rate) { @saved.change(it => it.match_rate = rate) }
-pub fn set_costs(cents: Cents) { @saved.change(it => it.costs = cents) }
+pub fn set_match_rate(rate: Rate) { @saved.change(it => it.extras.value.match_rate = rate) }
+pub fn set_costs(cents: Cents) { @saved.change(it => it.extras.value.costs = cents) }
 pub fn set_children(count: Children) { @saved.change(it => it.children = count) }
 pub fn set_raise(cents: Raise) { @saved.change(it => it.raise = cents) }
 pub fn set_rounding(choice: Rounding) { @saved.change(it => it.rounding = choice) }
 
 pub fn set_terms(all: Terms) {
-  Terms { pension_rate, bonus, match_rate, costs, .. } = all
   given = Given.salary(all.salary)
-  @saved.change(it => it = Entries { ..it, given, pension_rate, bonus, match_rate, costs })
+  @saved.change(it => it = Entries {
+    ..it,
+    given,
+    pension_rate: all.pension_rate,
+    extras: all.extras,
+  })
 }
 
 pub fn set_salary_and_pension(cents: Cents, pension_rate: Rate) {

@@ -50,7 +50,7 @@ pub view Calculator() {
         for count in 0..=max_children { <option value={count}>"{count}"</option> }
       </select>
     </label>
-    <Extras/>
+    <ExtraFields/>
     <span class="direction" class.backward={@is_backward}><Icon name={icons.arrow_right}/></span>
     <label class="large take-home">
       "Take-home pay"
@@ -73,16 +73,14 @@ view RoundingChoice() {
   </label>
 }
 
-view Extras() {
-  live entered_salary = if pay.entries.given is :salary(entered) { entered } else { 0 }
-
+view ExtraFields() {
   <div class="extras">
     <label>
       "Bonus"
       <LiveField
         label="Bonus"
-        number={pay.entries.bonus}
-        most={max_cents - @entered_salary}
+        number={pay.extras.bonus}
+        most={pay.entries.given.top_bonus()}
         why_no_more={shared_limit}
         on.enter={pay.set_bonus(value)}
       />
@@ -93,14 +91,14 @@ view Extras() {
       <LiveField
         label="Employer match"
         unit={:percent}
-        number={pay.entries.match_rate}
+        number={pay.extras.match_rate}
         on.enter={pay.set_match_rate(value)}
       />
       <small>"Up to your rate."</small>
     </label>
     <label>
       "Job costs"
-      <LiveField label="Job costs" number={pay.entries.costs} on.enter={pay.set_costs(value)}/>
+      <LiveField label="Job costs" number={pay.extras.costs} on.enter={pay.set_costs(value)}/>
       <small>"Each year, such as fares."</small>
     </label>
   </div>

@@ -85,6 +85,8 @@ view MeasureChoice() {
 
 view Cell(outcome: Outcome, field: Str) {
   offer = outcome.offer
+  terms = offer.terms.value
+  extras = terms.extras.value
 
   match field {
     "offer.name" => <NameField
@@ -92,14 +94,14 @@ view Cell(outcome: Outcome, field: Str) {
       on.rename={@saved.change(it => it.rename(offer.id, value))}
     />
     "offer.salary" => <div class="terms">
-      <span>{exact_dollars(offer.salary)}</span>
-      <small>"Bonus {dollars(offer.bonus)}"</small>
-      <small>"Costs {dollars(offer.costs)}"</small>
+      <span>{exact_dollars(terms.salary)}</span>
+      <small>"Bonus {dollars(extras.bonus)}"</small>
+      <small>"Costs {dollars(extras.costs)}"</small>
     </div>
     "pension" => <div class="pension">
-      <span>"{exact_dollars(outcome.pension)} ({percentage(offer.pension_rate)})"</span>
+      <span>"{exact_dollars(outcome.pension)} ({percentage(terms.pension_rate)})"</span>
       <small>"Employer {dollars(outcome.employer_payment)}"</small>
-      <small>"Match {percentage(offer.match_rate)}"</small>
+      <small>"Match {percentage(extras.match_rate)}"</small>
     </div>
     "take_home" => <div>
       <div class="take-home">{exact_dollars(outcome.take_home)}</div>
@@ -113,7 +115,7 @@ view Cell(outcome: Outcome, field: Str) {
     "behind" => <span class="loss">{signed_dollars(-outcome.behind)}</span>
     "ask" => <Ask outcome={outcome}/>
     else => <span class="buttons">
-      <ShowButton terms={offer.terms()} class="small ghost" aria-label="Show {offer.name}">
+      <ShowButton terms={terms} class="small ghost" aria-label="Show {offer.name}">
         "Show"
       </ShowButton>
       <RemoveButton name={offer.name} on.remove={remove_offer(offer.id)}/>
@@ -130,7 +132,7 @@ view Ask(outcome: Outcome) {
     if outcome.ask is some(salary) {
       <ShowButton
         key={salary}
-        terms={Terms { ..outcome.offer.terms(), salary }}
+        terms={Terms { ..outcome.offer.terms.value, salary }}
         class="link"
         aria-label="Ask {outcome.offer.name} for {dollars(salary)}"
       >

@@ -1,19 +1,32 @@
 // Checks that the offers and their Undos fit the window.
+import format { Flat }
 import json
 import test_tabs { css, open_tab }
 import ../rules/countries { Country }
-import ../rules/jobs { Terms }
+import ../rules/jobs { Extras, Terms }
 import ./helpers { keep, offer_names, store_offers, with_two_offers }
 
 with test_tabs
 
 test "twenty offers with the longest figures need no sideways scrolling, and none is cut off" {
   set_time_limit(2m)
-  var offers: List<Terms> = [Terms { salary: 1_999_999_99, costs: 1 }, Terms { salary: 1 }]
+  var offers: List<Terms> = [
+    Terms { salary: 1_999_999_99, pension_rate: 0, extras: Flat(Extras { costs: 1 }) },
+    Terms { salary: 1, pension_rate: 0 },
+  ]
   for cents in 1..=9 {
     most = 2_000_000_00 - cents
-    offers.push(Terms { salary: most, pension_rate: 9999, match_rate: 9999, costs: most })
-    offers.push(Terms { salary: cents, bonus: most, costs: most })
+    offers.push(Terms {
+      salary: most,
+      pension_rate: 9999,
+      extras: Flat(Extras { match_rate: 9999, costs: most }),
+    })
+
+    offers.push(Terms {
+      salary: cents,
+      pension_rate: 0,
+      extras: Flat(Extras { bonus: most, costs: most }),
+    })
   }
 
   tab = open_tab("/")
@@ -70,7 +83,7 @@ test "on a phone, many Undos with long names stay in reach, and leave most of th
   tab.resize(390, 800)
   store_offers(
     tab,
-    List.filled_by(16, at => Terms { salary: (at + 1) * 1000_00 }),
+    List.filled_by(16, at => Terms { salary: (at + 1) * 1000_00, pension_rate: 0 }),
     names: long_names,
   )
   for name in long_names { tab.press_in("Remove {name}", "enter") }

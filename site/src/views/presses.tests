@@ -1,7 +1,8 @@
 // Presses buttons while something is still being typed.
+import format { Flat }
 import json
 import test_tabs { BrowserTab, css, open_tab, wait }
-import ../rules/jobs { Terms }
+import ../rules/jobs { Extras, Terms }
 import ../rules/shortlist { Shortlist }
 import ../state/pay { Entries, Given }
 import ./helpers {
@@ -19,9 +20,7 @@ fn with_an_offer_behind(browser: Str = "tab") -> BrowserTab {
       Terms {
         salary: 56_000_00,
         pension_rate: 500,
-        bonus: 2000_00,
-        match_rate: 300,
-        costs: 1200_00,
+        extras: Flat(Extras { bonus: 2000_00, match_rate: 300, costs: 1200_00 }),
       },
     ],
     browser: browser,

@@ -2,9 +2,9 @@
 import ./corners { are_neighbors, corners_for, has_no_corner_between }
 import ./cutoffs { cutoffs_for, is_cutoff }
 import ./jobs { Job, Measure }
-import ./lines { Span, shares_stay_straight }
 import ./money { Cents, dollar, max_cents }
 import ./payslip { tax_alone_is_no_trap }
+import ./proofs/straightness { Span, shares_stay_straight }
 import ./search { last_salary_where }
 import ./wobble { is_straight_between_corners, wobble_of }
 

@@ -4,6 +4,8 @@ import ./money { Cents, Rate, max_cents, rate_on, room_beside, share }
 import ./reliefs { Children, Relief }
 import ./system { Contribution, System, max_rules }
 
+part proofs/payslip
+
 const max_lines = 1 + max_bands + 2 * max_rules
 
 // This is all that turns a salary into take-home pay. `pension_rate` is a share of the salary.
@@ -69,6 +71,17 @@ pub fn Worker.take_home(self, salary: Cents) -> Int {
   tax = @system.schedule.bands.sum(band => band.charge(taxable))
   contributions = @system.contributions.sum(contribution => contribution.band.charge(gross))
   income - tax - contributions + @total_relief(@system.credits, income)
+}
+
+// No allowance, credit or contribution changes between the two salaries.
+pub fn Worker.is_only_taxed(self, less: Cents, more: Cents) -> Bool {
+  require less <= more <= @top_salary()
+
+  @system.allowances.all(rule => @worth(rule, less) == @worth(rule, more))
+    and @system.credits.all(rule => @worth(rule, less) == @worth(rule, more))
+    and @system.contributions.all(
+      rule => rule.band.charge(@gross(less)) == rule.band.charge(@gross(more))
+    )
 }
 
 pub type Source = bonus | pension(Rate) | tax(Band) | contribution(Contribution) | credit(Relief)
@@ -144,68 +157,4 @@ pub fn Worker.payslip(self, salary: Cents) -> Payslip {
   deductions = pension + taxes + contributions
   proof tax_keeps_pace(@system.schedule, 0, taxable)
   Payslip { salary, bonus: @bonus, deductions, credits, take_home: @take_home(salary) }
-}
-
-pub proof fn income_keeps_pace(worker: Worker, less: Cents, more: Cents) {
-  require less <= more <= worker.top_salary()
-  claim 0 <= worker.income(more) - worker.income(less) <= more - less
-}
-
-pub proof fn taxable_only_grows(worker: Worker, less: Cents, more: Cents) {
-  require less <= more <= worker.top_salary()
-  claim worker.taxable(less) <= worker.taxable(more)
-}
-
-// Nobody keeps more than the whole of a raise. Working backward rests on this.
-pub proof fn keeps_at_most_the_raise(worker: Worker, less: Cents, more: Cents) {
-  require less <= more <= worker.top_salary()
-  claim worker.take_home(more) - worker.take_home(less) <= more - less
-
-  (rules, children) = (worker.system, worker.children)
-  (low, high) = (worker.income(less), worker.income(more))
-  prove every relief in rules.credits {
-    relief.worth(children, high) <= relief.worth(children, low)
-  }
-
-  (before, after) = (worker.gross(less), worker.gross(more))
-  prove every rule in rules.contributions { rule.band.charge(before) <= rule.band.charge(after) }
-
-  // Tax only grows, since taxable income does.
-  taxable_only_grows(worker, less, more)
-  tax_keeps_pace(rules.schedule, worker.taxable(less), worker.taxable(more))
-
-  // The credits only shrink, and the contributions only grow.
-  prove worker.total_relief(rules.credits, high) <= worker.total_relief(rules.credits, low)
-    and rules.contributions.sum(rule => rule.band.charge(before))
-      <= rules.contributions.sum(rule => rule.band.charge(after))
-}
-
-// No allowance, credit or contribution changes between the two salaries.
-pub fn Worker.is_only_taxed(self, less: Cents, more: Cents) -> Bool {
-  require less <= more <= @top_salary()
-
-  @system.allowances.all(rule => @worth(rule, less) == @worth(rule, more))
-    and @system.credits.all(rule => @worth(rule, less) == @worth(rule, more))
-    and @system.contributions.all(
-      rule => rule.band.charge(@gross(less)) == rule.band.charge(@gross(more))
-    )
-}
-
-// By themselves, the pension and the tax bands never make a raise cost anything, even a cent.
-pub proof fn tax_alone_is_no_trap(worker: Worker, from: Cents, at: Cents, to: Cents) {
-  require from <= at <= to <= worker.top_salary() and worker.is_only_taxed(from, to)
-  claim worker.take_home(at) <= worker.take_home(to)
-
-  (rules, children) = (worker.system, worker.children)
-  (low, high) = (worker.income(at), worker.income(to))
-  income_keeps_pace(worker, from, at)
-  income_keeps_pace(worker, at, to)
-  prove every rule in rules.allowances { rule.worth(children, low) == rule.worth(children, high) }
-  prove every rule in rules.credits { rule.worth(children, low) == rule.worth(children, high) }
-  prove every rule in rules.contributions {
-    rule.band.charge(worker.gross(at)) == rule.band.charge(worker.gross(to))
-  }
-
-  taxable_only_grows(worker, at, to)
-  tax_keeps_pace(rules.schedule, worker.taxable(at), worker.taxable(to))
 }

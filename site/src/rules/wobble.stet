@@ -3,9 +3,9 @@
 // corners speak for every salary.
 import ./bands { Band, Schedule, slices_add_up, tax_keeps_pace }
 import ./corners { enters, has_no_corner_between, is_corner, turns }
-import ./lines { Span, shares_stay_straight, sums_stay_straight }
 import ./money { Cents, rate_on }
 import ./payslip { Worker, income_keeps_pace, taxable_only_grows }
+import ./proofs/straightness { Span, shares_stay_straight, sums_stay_straight }
 import ./reliefs { Relief, relief_only_shrinks }
 import ./system { System }
 

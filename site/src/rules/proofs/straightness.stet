@@ -1,6 +1,6 @@
 // Says how near three amounts are to a straight line, and how far rounding and adding can move them
 // from it. All of this is for proofs, and none of it runs.
-import ./money { Cents, Rate }
+import ../money { Cents, Rate }
 
 // These are three salaries, and an amount's heights are its values at them.
 pub data Span { from: Cents, at: Cents, to: Cents } where from < at < to

@@ -12,7 +12,7 @@ fn with_bonus(bonus: Str) -> BrowserTab {
   tab
 }
 
-test "a bonus has its own step, and can take a worker over a cliff" {
+test "a bonus has its own bar, and can take a worker over a cliff" {
   tab = with_bonus("3,000")
   expect tab.texts(css("#waterfall .title"))[..3] == ["Salary", "Bonus", "Pension"]
   expect tab.texts(css("#waterfall .amount")) == [

@@ -1,5 +1,5 @@
 import ../charts/scale { Scale }
-import ../charts/steps { steps_to_show }
+import ../charts/bars { bars_to_show }
 import ../notation { exact_dollars, signed_dollars }
 import ../rules/money { Cents }
 import ../rules/payslip { Source, Worker }
@@ -15,37 +15,37 @@ pub table color_of(source: Source) -> Literal {
 
 pub view Waterfall(worker: Worker, salary: Cents) {
   live slip = worker.payslip(salary)
-  live shown = steps_to_show(@slip, worker.children)
-  live axis = Scale.around(@shown.map(step => step.to) + [salary])
+  live shown = bars_to_show(@slip, worker.children)
+  live axis = Scale.around(@shown.map(bar => bar.to) + [salary])
 
   <section class="card" id="waterfall">
     <h2>"Where it goes"</h2>
     <ol>
       <li class="total">
         <span class="title">"Salary"</span>
-        <Bar axis={@axis} from={0} to={salary} color="var(--salary)"/>
+        <Track axis={@axis} from={0} to={salary} color="var(--salary)"/>
         <span class="amount">{exact_dollars(salary)}</span>
       </li>
-      for at, step in @shown key at {
-        <li class.gone={step.change() == 0}>
+      for at, bar in @shown key at {
+        <li class.gone={bar.change() == 0}>
           <span>
-            <span class="title">{title_of(step.source)}</span>
-            <small>{working_of(step.source, worker, salary)}</small>
+            <span class="title">{title_of(bar.source)}</span>
+            <small>{working_of(bar.source, worker, salary)}</small>
           </span>
-          <Bar axis={@axis} from={step.from} to={step.to} color={color_of(step.source)}/>
-          <span class="amount">{signed_dollars(step.change())}</span>
+          <Track axis={@axis} from={bar.from} to={bar.to} color={color_of(bar.source)}/>
+          <span class="amount">{signed_dollars(bar.change())}</span>
         </li>
       }
       <li class="total">
         <span class="title">"Take-home"</span>
-        <Bar axis={@axis} from={0} to={@slip.take_home} color="var(--kept)"/>
+        <Track axis={@axis} from={0} to={@slip.take_home} color="var(--kept)"/>
         <span class="amount">{exact_dollars(@slip.take_home)}</span>
       </li>
     </ol>
   </section>
 }
 
-view Bar(axis: Scale, from: Int, to: Int, color: Literal) {
+view Track(axis: Scale, from: Int, to: Int, color: Literal) {
   <span class="track" aria-hidden="true">
     <span class="thread" style.left="{axis.place(to)}%"></span>
     <span

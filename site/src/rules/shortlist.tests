@@ -1,3 +1,5 @@
+import ./money { Cents }
+
 type SmallId = Int where 0 <= it <= 5
 
 fn paying(salary: Cents) -> Terms { Terms { salary, pension_rate: 0 } }

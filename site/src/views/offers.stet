@@ -5,7 +5,8 @@ import extra/data_table
 import widgets/toasts
 import ../notation { dollars, exact_dollars, percentage, signed_dollars }
 import ../rules/jobs { Measure, Terms }
-import ../rules/shortlist { Outcome, Shortlist }
+import ../rules/outcomes { Outcome, outcomes_of }
+import ../rules/shortlist { Shortlist }
 import ../state/law
 import ../state/pay
 import ./rule_fields { NameField, RemoveButton }
@@ -45,7 +46,7 @@ pub view Offers() {
   ]
 
   // This reads no entry that's typed, so a key never waits for the offers' searches.
-  live outcomes = @saved.value.outcomes(law.rules, pay.children, @measure.value, pay.rounding)
+  live outcomes = outcomes_of(@saved.value.offers, law.rules, pay.children, @measure.value, pay.rounding)
   live table =
     data_table.table(@outcomes, outcome => "{outcome.offer.id}", @columns, is_paged: false)
 

@@ -1,5 +1,6 @@
 // Weighs job offers against each other.
 import fields
+import ./goals { Goal }
 import ./jobs { Extras, Measure, Terms }
 import ./money { Cents, rate_on }
 import ./payslip { Worker }
@@ -72,14 +73,14 @@ pub fn outcomes_of(
   // An offer that's behind is told the lowest salary that makes that up, in the chosen steps if any
   // of them will do. No other is told any.
   claim every outcome in result {
-    (job, level) =
-      (outcome.offer.terms.value.job(system, children), outcome.value(measure) + outcome.behind)
+    job = outcome.offer.terms.value.job(system, children)
+    goal = Goal { job, measure, target: outcome.value(measure) + outcome.behind }
     if outcome.behind == 0 {
       outcome.ask is none and outcome.exact_ask is none
     } else {
       own = outcome.offer.terms.value.salary
-      is_round_ask(outcome.ask, job, measure, level, own, rounding)
-        and is_explained_ask(outcome.ask, outcome.exact_ask, job, measure, level, own, rounding)
+      is_round_ask(outcome.ask, goal, own, rounding)
+        and is_explained_ask(outcome.ask, outcome.exact_ask, goal, own, rounding)
     }
   }
 
@@ -90,7 +91,12 @@ pub fn outcomes_of(
   List.filled_by(offers.size, at => {
     (job, salary) = (jobs[at], salaries[at])
     behind = best - values[at]
-    ask = if behind > 0 { round_salary_to_ask(job, measure, best, salary, rounding) } else { none }
+    ask = if behind > 0 {
+      round_salary_to_ask(Goal { job, measure, target: best }, salary, rounding)
+    } else {
+      none
+    }
+
     Outcome {
       offer: offers[at],
       pension: job.worker.pension(salary),

@@ -1,6 +1,7 @@
 import ./corners { corners_for }
+import ./jobs { Measure }
 import ./model { plain_value }
-import ./money { Rate, max_cents }
+import ./money { Rate }
 import ./samples { full_size_worker, parent_in }
 
 fn at_each_step(worker: Worker, target: Cents) -> List<Int> {
@@ -21,7 +22,7 @@ test "a multiple that's over a cliff is passed over, for the first that's enough
   worker = parent_in(:cliffland, bonus: 3000_00)
   expect at_each_step(worker, 50_800_00) == [56_824_00, 64_200_00, 64_500_00, 65_000_00]
   expect at_each_step(worker, 50_750_00) == [56_750_00, 56_800_00, 64_500_00, 65_000_00]
-  expect round_salary_to_ask(Job { worker }, :cash_left, 50_800_00, 55_000_00, :thousand)?.salary
+  expect round_salary_to_ask(take_home_goal(worker, 50_800_00), 55_000_00, :thousand)?.salary
     == 65_000_00
 }
 
@@ -32,8 +33,7 @@ test "the top of a cliff keeps its cents at Exact, and wherever no multiple catc
   worker.system.schedule.set_rate(3, 10_000)
   expect at_each_step(worker, 50_696_77) == [61_290_32, 61_290_32, 61_290_32, 61_290_32]
   for rounding in Rounding.all {
-    expect round_salary_to_ask(Job { worker }, :cash_left, 50_696_77, 0, rounding)?.salary
-      == 61_290_32
+    expect round_salary_to_ask(take_home_goal(worker, 50_696_77), 0, rounding)?.salary == 61_290_32
   }
 }
 
@@ -44,8 +44,10 @@ test "a salary isn't rounded past the limit" {
   expected = [1_940_450_00, 1_940_500_00, 1_940_500_00, 1_940_450_00]
   expect at_each_step(job.worker, target) == expected
   for at, rounding in Rounding.all {
-    expect round_salary_to_ask(job, :cash_left, target, 0, rounding)?.salary == expected[at]
-    expect round_salary_to_ask(job, :cash_left, max_cents, 0, rounding) is none
+    expect round_salary_to_ask(Goal { job, measure: :cash_left, target }, 0, rounding)?.salary
+      == expected[at]
+    expect round_salary_to_ask(Goal { job, measure: :cash_left, target: max_cents }, 0, rounding)
+      is none
     expect round_salary_for(job.worker, max_cents, rounding) is none
   }
 }
@@ -79,8 +81,8 @@ test "under full-size rules, and just under any corner, it rounds as a plain mod
   enough = max(all[seed % all.size] - shortfall, 0)
 
   level = plain_value(job, measure, enough)
-  expect round_salary_to_ask(job, measure, level, enough / 2, rounding)?.salary
-    == exact_salary_to_ask(job, measure, level, enough / 2)
+  expect round_salary_to_ask(Goal { job, measure, target: level }, enough / 2, rounding)?.salary
+    == exact_salary_to_ask(Goal { job, measure, target: level }, enough / 2)
       .map(exact => plainly_rounded(exact, step, job, measure, level))
 
   target = job.worker.take_home(enough).clamp(0, max_cents)

@@ -46,7 +46,8 @@ pub view Offers() {
   ]
 
   // This reads no entry that's typed, so a key never waits for the offers' searches.
-  live outcomes = outcomes_of(@saved.value.offers, law.rules, pay.children, @measure.value, pay.rounding)
+  live outcomes =
+    outcomes_of(@saved.value.offers, law.rules, pay.children, @measure.value, pay.rounding)
   live table =
     data_table.table(@outcomes, outcome => "{outcome.offer.id}", @columns, is_paged: false)
 

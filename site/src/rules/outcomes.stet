@@ -5,13 +5,12 @@ import ./jobs { Extras, Measure, Terms }
 import ./money { Cents, rate_on }
 import ./payslip { Worker }
 import ./reliefs { Children }
-import ./rounding { Rounding, is_explained_ask, is_round_ask, round_salary_to_ask }
+import ./rounding { Rounded, Rounding, is_explained_ask, is_round_ask, round_salary_to_ask }
 import ./shortlist { Offer }
 import ./system { System }
 import ./traps { is_in_trap }
 
-// `behind` is the gap to the best offer, by the measure that they're compared by. `exact_ask` is
-// only there if rounding it up would have fallen short.
+// `behind` is the gap to the best offer, by the measure that they're compared by.
 pub data Outcome {
   offer: Offer,
   pension: Cents,
@@ -21,8 +20,7 @@ pub data Outcome {
   total_value: Int,
   is_trapped: Bool,
   behind: Int,
-  ask: Cents?,
-  exact_ask: Cents?,
+  ask: Rounded?,
 }
 
 pub Outcome is fields.Fields
@@ -76,11 +74,11 @@ pub fn outcomes_of(
     job = outcome.offer.terms.value.job(system, children)
     goal = Goal { job, measure, target: outcome.value(measure) + outcome.behind }
     if outcome.behind == 0 {
-      outcome.ask is none and outcome.exact_ask is none
+      outcome.ask is none
     } else {
       own = outcome.offer.terms.value.salary
-      is_round_ask(outcome.ask, goal, own, rounding)
-        and is_explained_ask(outcome.ask, outcome.exact_ask, goal, own, rounding)
+      is_round_ask(outcome.ask?.salary, goal, own, rounding)
+        and is_explained_ask(outcome.ask, goal, own, rounding)
     }
   }
 
@@ -106,8 +104,7 @@ pub fn outcomes_of(
       total_value: job.value(:total_value, salary),
       is_trapped: is_in_trap(job.worker, salary),
       behind,
-      ask: ask?.salary,
-      exact_ask: ask?.exact,
+      ask,
     }
   })
 }

@@ -16,27 +16,39 @@ pub table Rounding | title: Str | step: Step {
 
 pub Rounding is Json
 
-// Whether a salary needs no rounding. At Exact none does, even one with cents.
-pub fn Rounding.allows(self, salary: Cents) -> Bool { self == :exact or salary % @step == 0 }
+// What rounding made of the exact salary.
+pub type Fit =
+  | exact                         // No step was chosen.
+  | next_multiple                 // It went up to the next multiple, or was one already.
+  | later_multiple(exact: Cents)  // The next would have fallen short, so this is higher still.
+  | no_multiple                   // None within the limit would do, so it stayed as it was.
 
-// `exact` is only there if rounding it up would have fallen short, so that `salary` is higher
-// still.
-pub data Rounded { salary: Cents, exact: Cents? = none }
+pub data Rounded { salary: Cents, fit: Fit }
 
 // The exact salary is named just when the rounded one is higher than the first multiple at or above
-// it. That multiple then does fall short.
-spec fn explains_jump(rounded: Rounded, exact: Cents, goal: Goal, rounding: Rounding) -> Bool {
+// it. That multiple then does fall short. Any other is called a multiple just if it is one.
+spec fn is_explained(rounded: Rounded, exact: Cents, goal: Goal, rounding: Rounding) -> Bool {
   next = exact.ceil_div(rounding.step) * rounding.step
-  if rounded.salary <= next { return rounded.exact is none }
-  rounded.exact == exact and goal.job.value(goal.measure, next) < goal.target
+  if rounded.salary > next {
+    return rounded.fit == :later_multiple(exact)
+      and goal.job.value(goal.measure, next) < goal.target
+  }
+
+  if rounding == :exact { return rounded.fit == :exact }
+  rounded.fit == (if rounded.salary % rounding.step == 0 { :next_multiple } else { :no_multiple })
 }
 
-// The next multiple may be over a cliff, so this looks for the first that still reaches the target.
-// If there's none within the limit, the salary stays as it was found.
-fn Rounding.round_up(self, found: Cents, goal: Goal) -> Rounded {
-  if @allows(found) { return Rounded { salary: found } }
-  salary = goal.lowest_salary(@step, above: found, may_stop_at: _ => false) else found
-  Rounded { salary, exact: if salary - found > @step { found } else { none } }
+// The next multiple may be over a cliff, so this looks for the first that still reaches the goal.
+fn Rounding.round_up(self, exact: Cents, goal: Goal) -> Rounded {
+  if self == :exact { return Rounded { salary: exact, fit: :exact } }
+  if exact % @step == 0 { return Rounded { salary: exact, fit: :next_multiple } }
+  salary = goal.lowest_salary(@step, above: exact, may_stop_at: _ => false)
+    else return Rounded { salary: exact, fit: :no_multiple }
+
+  // The exact salary is between two multiples. So the next is less than a step above it, and any
+  // that's more than a step above has skipped that one.
+  has_skipped = salary - exact > @step
+  Rounded { salary, fit: if has_skipped { :later_multiple(exact) } else { :next_multiple } }
 }
 
 pub fn round_salary_for(worker: Worker, target: Cents, rounding: Rounding) -> Rounded? {
@@ -67,7 +79,7 @@ pub fn round_salary_for(worker: Worker, target: Cents, rounding: Rounding) -> Ro
 
   claim if result is some(rounded) and exact is some(lowest) {
     goal = Goal { job: Job { worker }, measure: :cash_left, target }
-    explains_jump(rounded, lowest, goal, rounding)
+    is_explained(rounded, lowest, goal, rounding)
   }
 
   found = try salary_for(worker, target)
@@ -85,23 +97,17 @@ pub spec fn is_round_ask(ask: Cents?, goal: Goal, own: Cents, rounding: Rounding
     and goal.multiples_fall_short(rounding.step, above: own, to: salary - 1)
 }
 
-pub spec fn is_explained_ask(
-  ask: Cents?,
-  named_beside: Cents?,
-  goal: Goal,
-  own: Cents,
-  rounding: Rounding,
-) -> Bool {
-  salary = ask else return named_beside is none
+pub spec fn is_explained_ask(ask: Rounded?, goal: Goal, own: Cents, rounding: Rounding) -> Bool {
+  rounded = ask else return true
   exact = exact_salary_to_ask(goal, own) else return false
-  explains_jump(Rounded { salary, exact: named_beside }, exact, goal, rounding)
+  is_explained(rounded, exact, goal, rounding)
 }
 
 pub fn round_salary_to_ask(goal: Goal, own: Cents, rounding: Rounding) -> Rounded? {
   claim never panics
   claim terminates
   claim is_round_ask(result?.salary, goal, own, rounding)
-  claim is_explained_ask(result?.salary, result?.exact, goal, own, rounding)
+  claim is_explained_ask(result, goal, own, rounding)
 
   // Nobody is told to ask for a salary that leaves them behind, or for a pay cut.
   claim if result?.salary is some(named) { named > own and goal.is_reached_at(named) }

@@ -53,14 +53,14 @@ pub live corners = corners_for(@worker)
 pub live cutoffs = cutoffs_for(@worker)
 pub live traps = traps_for(@worker)
 
-// This is none while the take-home pay that's wanted is out of reach.
-pub live rounded: Rounded? = match @entries.given {
-  :salary(entered) => Rounded { salary: entered }
+// This is the salary that's found for a target. It's none if that's out of reach, or there isn't one.
+pub live found: Rounded? = match @entries.given {
+  :salary(_) => none
   :take_home(target) => round_salary_for(@worker, target, @rounding)
 }
 
-pub live salary: Cents? = @rounded?.salary
-pub live terms = @salary.map(found => @entries.terms_at(found))
+pub live salary: Cents? = if @entries.given is :salary(entered) { entered } else { @found?.salary }
+pub live terms = @salary.map(cents => @entries.terms_at(cents))
 
 // Whether someone has entries of their own that aren't these, even ones that this tab has missed.
 pub fn would_be_lost_to(others: Entries) -> Bool {

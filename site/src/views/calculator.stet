@@ -14,6 +14,14 @@ pub view Calculator() {
   live in_hand = pay.salary.map(salary => pay.worker.take_home(salary))
   live shown: Int? = if pay.entries.given is :take_home(target) { target } else { @in_hand }
 
+  live salary_note = if pay.found is some(found) and @in_hand is some(in_hand) {
+    how_found(found, pay.rounding, in_hand)
+  } else if pay.salary is some(salary) {
+    monthly(salary)
+  } else {
+    "No salary was found."
+  }
+
   <section class="calculator" id="calculator" aria-label="Your pay" tabindex="-1">
     <div class="salary">
       <label class="large">
@@ -25,9 +33,7 @@ pub view Calculator() {
           why_no_more={shared_limit}
           on.enter={pay.set_salary(value)}
         />
-        <small id="salary-note">
-          {salary_note(pay.rounded, @in_hand, @is_backward, pay.rounding)}
-        </small>
+        <small id="salary-note">{@salary_note}</small>
       </label>
       <RoundingChoice/>
     </div>
@@ -136,21 +142,15 @@ view PayField(
   />
 }
 
-fn salary_note(found: Rounded?, take_home: Int?, is_backward: Bool, rounding: Rounding) -> Text {
-  (some(rounded), some(in_hand)) = (found, take_home) else return "No salary was found."
-  salary = rounded.salary
-  if not is_backward { return monthly(salary) }
-  how_found = if rounding == :exact {
-    "The lowest, to the dollar."
-  } else if rounding.allows(salary) {
-    "The lowest, in steps of {rounding.title}."
-  } else {
-    "Not rounded, since no multiple of {rounding.title} would do."
+fn how_found(found: Rounded, rounding: Rounding, take_home: Int) -> Text {
+  lowest = "The lowest, in steps of {rounding.title}."
+  in_hand = "It takes home {exact_dollars(take_home)}."
+  match found.fit {
+    :exact => "The lowest, to the dollar. {in_hand}"
+    :next_multiple => "{lowest} {in_hand}"
+    :later_multiple(exact) => "{lowest} {in_hand} The exact salary is {dollars(exact)}, but rounding that up would fall short."
+    :no_multiple => "Not rounded, since no multiple of {rounding.title} would do. {in_hand}"
   }
-
-  note = "{how_found} It takes home {exact_dollars(in_hand)}."
-  exact = rounded.exact else return note
-  "{note} The exact salary is {dollars(exact)}, but rounding that up would fall short."
 }
 
 fn monthly(yearly: Int) -> Text {

@@ -6,6 +6,7 @@ import widgets/toasts
 import ../notation { dollars, exact_dollars, percentage, signed_dollars }
 import ../rules/jobs { Measure, Terms }
 import ../rules/outcomes { Outcome, outcomes_of }
+import ../rules/rounding { Rounded }
 import ../rules/shortlist { Shortlist }
 import ../state/law
 import ../state/pay
@@ -41,7 +42,7 @@ pub view Offers() {
     data_table.column("cash_left", Measure.cash_left.title),
     data_table.column("total_value", Measure.total_value.title),
     data_table.column("behind", "Against the best"),
-    data_table.column("ask", "Salary to ask for"),
+    data_table.column("ask.salary", "Salary to ask for"),
     data_table.actions_column("Actions", width: 104),
   ]
 
@@ -115,7 +116,7 @@ view Cell(outcome: Outcome, field: Str) {
       if @measure.value == :cash_left { "Most in hand" } else { "Most value" }
     </span>
     "behind" => <span class="loss">{signed_dollars(-outcome.behind)}</span>
-    "ask" => <Ask outcome={outcome}/>
+    "ask.salary" => <Ask outcome={outcome}/>
     else => <span class="buttons">
       <ShowButton terms={terms} class="small ghost" aria-label="Show {offer.name}">
         "Show"
@@ -131,7 +132,7 @@ view Value(amount: Int, of: Measure) {
 
 view Ask(outcome: Outcome) {
   <div class="ask">
-    if outcome.ask is some(salary) {
+    if outcome.ask is some(Rounded { salary, fit }) {
       <ShowButton
         key={salary}
         terms={Terms { ..outcome.offer.terms.value, salary }}
@@ -140,8 +141,8 @@ view Ask(outcome: Outcome) {
       >
         {dollars(salary)}
       </ShowButton>
-      if not pay.rounding.allows(salary) { <small>"Not rounded"</small> }
-      if outcome.exact_ask is some(exact) {
+      if fit == :no_multiple { <small>"Not rounded"</small> }
+      if fit is :later_multiple(exact) {
         <small>"{dollars(exact)} would do, but rounding it up falls short"</small>
       }
     } else if outcome.behind > 0 {

@@ -53,7 +53,8 @@ pub live corners = corners_for(@worker)
 pub live cutoffs = cutoffs_for(@worker)
 pub live traps = traps_for(@worker)
 
-// This is the salary that's found for a target. It's none if that's out of reach, or there isn't one.
+// This is the salary that's found for a target. It's none if that's out of reach, or there isn't
+// one.
 pub live found: Rounded? = match @entries.given {
   :salary(_) => none
   :take_home(target) => round_salary_for(@worker, target, @rounding)

@@ -10,7 +10,8 @@ import ../rules/rounding { Rounded }
 import ../rules/shortlist { Shortlist }
 import ../state/law
 import ../state/pay
-import ./rule_fields { NameField, RemoveButton }
+import ./buttons { FigureButton, RemoveButton }
+import ./name_field { NameField }
 
 live saved = storage.slot("offers", Shortlist())
 live measure = storage.slot("measure", Measure.cash_left)
@@ -134,7 +135,6 @@ view Ask(outcome: Outcome) {
   <div class="ask">
     if outcome.ask is some(Rounded { salary, fit }) {
       <ShowButton
-        key={salary}
         terms={Terms { ..outcome.offer.terms.value, salary }}
         class="link"
         aria-label="Ask {outcome.offer.name} for {dollars(salary)}"
@@ -160,5 +160,5 @@ view ShowButton(terms: Terms, children: view(), ...button) {
     Window.scroll_into_view("calculator")
   }
 
-  <button on.click={show()} ...>children()</button>
+  <FigureButton figure={terms} on.click={show()} ...>children()</FigureButton>
 }

@@ -4,7 +4,7 @@
 import browser
 
 // The page is drawn again before the button's work. So a button that acts on a figure that it shows
-// needs that figure as its `key`, or it would act on the new one.
+// has to be a FigureButton (./buttons).
 pub view Presses() {
   task listen {
     document.on_mousedown(event => stay_in_field(event), capture: true)

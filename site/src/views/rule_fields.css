@@ -4,5 +4,3 @@
 label { margin: 0; row-gap: 0.15rem; font-size: 0.8rem; font-weight: 400 }
 select { width: 100% }
 .aside { align-self: end; padding-bottom: 0.4rem }
-.name { width: 100%; min-width: 0; padding-inline: 0.4rem; font-weight: 600 }
-.name:not(:hover, :focus) { border-color: transparent; background: none; box-shadow: none }

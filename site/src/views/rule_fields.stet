@@ -1,10 +1,10 @@
 // The fields for one rule. Each view sends the whole rule, as it is after an edit.
-import icons { Icon }
-import unicode
 import ../notation { dollars }
 import ../rules/bands { Band, Schedule }
 import ../rules/reliefs { Relief, max_relief }
-import ../rules/system { Contribution, max_name_length }
+import ../rules/system { Contribution }
+import ./buttons { RemoveButton }
+import ./name_field { NameField }
 import ./number_field { NumberField }
 
 pub view BandFields(schedule: Schedule, at: Int, on.edit: Schedule) {
@@ -140,41 +140,4 @@ view WithdrawalFields(relief: Relief, on.edit: Relief) {
     </label>
     <p class="note aside">"of income over the limit"</p>
   }
-}
-
-pub view NameField(name: Text, on.rename: Text) {
-  var typed: Text? = none
-
-  // As with a number, the next row mustn't get what was being typed if this one is removed.
-  task forget_typing {
-    restart on name
-
-    @typed = none
-  }
-
-  fn finish() {
-    trimmed = unicode.trim(@typed.take() else return)
-    if not trimmed.is_empty() { on.rename(trimmed) }
-  }
-
-  <input
-    class="name"
-    aria-label="Rename {name}"
-    maxlength={max_name_length}
-    value={@typed else name}
-    on.input={@typed = value}
-    on.blur={finish()}
-    on.change={finish()}
-  />
-}
-
-// The next row moves up under the pointer, so a double click would otherwise remove that too.
-pub view RemoveButton(name: Str, on.remove) {
-  <button
-    class="ghost icon"
-    aria-label="Remove {name}"
-    on.click={if event.click_count <= 1 { on.remove() }}
-  >
-    <Icon name={icons.trash_2}/>
-  </button>
 }

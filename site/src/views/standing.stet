@@ -3,6 +3,7 @@ import ../notation { dollars, percentage }
 import ../rules/escape { pension_escape }
 import ../rules/money { Cents }
 import ../state/pay
+import ./buttons { FigureButton }
 
 pub view Standing(salary: Cents) {
   live current = pay.traps.first_where(trap => trap.catches(pay.worker, salary))
@@ -29,13 +30,13 @@ pub view Standing(salary: Cents) {
       <p>
         "With {rate} going into your pension, you'd save more and take home {dollars(way_out.gain)} more."
       </p>
-      <button
-        key={(salary, way_out.pension_rate)}
+      <FigureButton
+        figure={(salary, way_out.pension_rate)}
         class="small"
         on.click={pay.set_salary_and_pension(salary, way_out.pension_rate)}
       >
         "Raise the pension to {rate}"
-      </button>
+      </FigureButton>
     </div>
   }
 }

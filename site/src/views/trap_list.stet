@@ -4,6 +4,7 @@ import ../rules/money { Cents }
 import ../rules/wobble { wobble_of }
 import ../state/pay
 import ../wording { cause_of }
+import ./buttons { FigureButton }
 
 pub view TrapList() {
   <section class="card" id="traps">
@@ -54,5 +55,7 @@ view Cutoffs() {
 }
 
 view SalaryLink(salary: Cents) {
-  <button key={salary} class="link" on.click={pay.set_salary(salary)}>{dollars(salary)}</button>
+  <FigureButton figure={salary} class="link" on.click={pay.set_salary(salary)}>
+    {dollars(salary)}
+  </FigureButton>
 }

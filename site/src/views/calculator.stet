@@ -2,7 +2,7 @@
 import icons { Icon }
 import ../notation { exact_dollars, dollars }
 import ../rules/jobs { Measure }
-import ../rules/money { Cents, max_cents }
+import ../rules/money { Cents }
 import ../rules/reliefs { Children, max_children }
 import ../rules/rounding { Rounded, Rounding }
 import ../state/pay
@@ -10,6 +10,10 @@ import ../wording { shared_limit }
 import ./number_field { LiveField, NumberField }
 
 pub view Calculator() {
+  // The salary and take-home pay aren't LiveFields, which would only put back a number. Abandoning
+  // an edit of either also restores which way the page was working.
+  var before = pay.entries.given
+
   live is_backward = pay.entries.given is :take_home(_)
   live in_hand = pay.salary.map(salary => pay.worker.take_home(salary))
   live shown: Int? = if pay.entries.given is :take_home(target) { target } else { @in_hand }
@@ -26,12 +30,14 @@ pub view Calculator() {
     <div class="salary">
       <label class="large">
         "Yearly salary"
-        <PayField
+        <NumberField
           label="Yearly salary"
           number={pay.salary}
           most={pay.worker.top_salary()}
           why_no_more={shared_limit}
-          on.enter={pay.set_salary(value)}
+          on.begin={@before = pay.entries.given}
+          on.preview={pay.set_salary(value)}
+          on.abandon={pay.set_given(@before)}
         />
         <small id="salary-note">{@salary_note}</small>
       </label>
@@ -60,7 +66,13 @@ pub view Calculator() {
     <span class="direction" class.backward={@is_backward}><Icon name={icons.arrow_right}/></span>
     <label class="large take-home">
       "Take-home pay"
-      <PayField label="Take-home pay" number={@shown} on.enter={pay.set_target(value)}/>
+      <NumberField
+        label="Take-home pay"
+        number={@shown}
+        on.begin={@before = pay.entries.given}
+        on.preview={pay.set_target(value)}
+        on.abandon={pay.set_given(@before)}
+      />
       <small id="take-home-note">
         if @shown is some(amount) { "{monthly(amount)} " }
         if @is_backward { "This is your target." } else { "Or type a target." }
@@ -119,27 +131,6 @@ view Measures(salary: Cents) {
       <dd>{dollars(pay.job.value(measure, salary))}</dd>
     }
   </dl>
-}
-
-// This is like a LiveField, but abandoning an edit also restores which way the page was working.
-view PayField(
-  label: Str,
-  number: Int?,
-  most: Int = max_cents,
-  why_no_more: Str = "",
-  on.enter: Int,
-) {
-  var before = pay.entries.given
-
-  <NumberField
-    label={label}
-    number={number}
-    most={most}
-    why_no_more={why_no_more}
-    on.begin={@before = pay.entries.given}
-    on.preview={on.enter(value)}
-    on.abandon={pay.set_given(@before)}
-  />
 }
 
 fn how_found(found: Rounded, rounding: Rounding, take_home: Int) -> Text {

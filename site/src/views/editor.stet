@@ -7,8 +7,10 @@ import ../rules/system { Contribution, max_rules }
 import ../state/law
 import ./rule_fields { BandFields, ContributionFields, ReliefFields }
 
-const new_allowance = Relief { name: "New allowance", amount: 1000 * dollar }
-const new_credit = Relief { name: "New credit", amount: 1000 * dollar }
+table ReliefKind | title: Str   | add_label: Str     | hint: Str {
+  allowance      | "Allowances" | "Add an allowance" | "These come off income before it's taxed."
+  credit         | "Credits"    | "Add a credit"     | "These are paid in cash, even if no tax is due."
+}
 
 const new_contribution = Contribution {
   name: "New contribution",
@@ -53,26 +55,35 @@ pub view Editor(on.close) {
     <p class="note">
       "Amounts are yearly, and income is salary plus bonus, less pension. An entry applies when you press Enter or leave its field."
     </p>
-    <Allowances/>
+    <Reliefs kind={:allowance}/>
     <Bands/>
     <Contributions/>
-    <Credits/>
+    <Reliefs kind={:credit}/>
   </aside>
 }
 
-view Allowances() {
+view Reliefs(kind: ReliefKind) {
+  live reliefs = if kind == :allowance { law.rules.allowances } else { law.rules.credits }
+
+  fn change(make_change: fn(edit List<Relief>)) {
+    law.change(it => match kind {
+      :allowance => make_change(edit it.allowances)
+      :credit => make_change(edit it.credits)
+    })
+  }
+
   <Group
-    title="Allowances"
-    hint="These come off income before it's taxed."
-    add_label="Add an allowance"
-    can_add={law.rules.allowances.size < max_rules}
-    on.add={law.change(it => it.allowances.push(new_allowance))}
+    title={kind.title}
+    hint={kind.hint}
+    add_label={kind.add_label}
+    can_add={@reliefs.size < max_rules}
+    on.add={change(it => it.push(Relief { name: "New {kind.name}", amount: 1000 * dollar }))}
   >
-    for at, allowance in law.rules.allowances key at {
+    for at, relief in @reliefs key at {
       <ReliefFields
-        relief={allowance}
-        on.edit={law.change(it => it.allowances[at] = value)}
-        on.remove={law.change(it => _ = it.allowances.remove(at))}
+        relief={relief}
+        on.edit={change(it => it[at] = value)}
+        on.remove={change(it => _ = it.remove(at))}
       />
     }
   </Group>
@@ -117,24 +128,6 @@ view Contributions() {
         rule={contribution}
         on.edit={law.change(it => it.contributions[at] = value)}
         on.remove={law.change(it => _ = it.contributions.remove(at))}
-      />
-    }
-  </Group>
-}
-
-view Credits() {
-  <Group
-    title="Credits"
-    hint="These are paid in cash, even if no tax is due."
-    add_label="Add a credit"
-    can_add={law.rules.credits.size < max_rules}
-    on.add={law.change(it => it.credits.push(new_credit))}
-  >
-    for at, credit in law.rules.credits key at {
-      <ReliefFields
-        relief={credit}
-        on.edit={law.change(it => it.credits[at] = value)}
-        on.remove={law.change(it => _ = it.credits.remove(at))}
       />
     }
   </Group>

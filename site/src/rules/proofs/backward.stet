@@ -15,13 +15,9 @@ proof fn cents_fall_short(worker: Worker, target: Cents, below: Int) {
       worker.take_home(salary) < target + wobble_of(worker.system)
     }
   } by {
-    falls_short_between(
-      worker,
-      target,
-      salary / dollar * dollar,
-      salary,
-      min((salary + dollar - 1) / dollar * dollar, top),
-    )
+    // The whole dollars on each side of it fall short.
+    (floor, ceiling) = (salary / dollar * dollar, (salary + dollar - 1) / dollar * dollar)
+    falls_short_between(worker, target, floor, salary, min(ceiling, top))
   }
 }
 

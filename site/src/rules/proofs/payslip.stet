@@ -18,6 +18,8 @@ pub proof fn keeps_at_most_the_raise(worker: Worker, less: Cents, more: Cents) {
 
   (rules, children) = (worker.system, worker.children)
   (low, high) = (worker.income(less), worker.income(more))
+
+  // No credit grows with income, and no contribution shrinks with pay.
   prove every relief in rules.credits {
     relief.worth(children, high) <= relief.worth(children, low)
   }
